@@ -1,0 +1,33 @@
+// The lines that clients send and are sent. README.md describes them.
+import ./timer { Deadline, Id, Payload }
+
+// This leaves room for the verb, the deadline and the spaces.
+pub const max_line_size = timer.max_id_size + timer.max_payload_size + 64
+
+pub type Request =
+  | set(id: Id, deadline: Deadline, payload: Payload)
+  | invalid  // It has a request's verb, but the rest is wrong.
+
+// Returns the token in a connection's first line.
+pub fn parse_hello(line: [u8]) -> Text? { try (try line.utf8()).strip_prefix("HELLO ") }
+
+// Returns none if the line doesn't begin with a request's verb.
+pub fn parse_request(line: [u8]) -> Request? {
+  (verb, arguments) = line.cut(' ')
+  request = match verb {
+    "SET" => parse_set(arguments else [])
+    else => return none
+  }
+
+  request else Request.invalid
+}
+
+fn parse_set(arguments: [u8]) -> Request? {
+  (id, rest) = (try arguments.utf8()).cut(' ')
+  (deadline, payload) = (try rest).cut(' ')
+  :set(
+    try Id.of(id),
+    try Deadline.of(try deadline.parse_digits(10)),
+    try Payload.of(payload else ""),
+  )
+}

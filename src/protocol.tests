@@ -1,0 +1,35 @@
+expect parse_hello("HELLO secret") == "secret"
+expect parse_hello("HELLO") is none
+
+expect parse_request("SET tea 5  two  words ") == :set("tea", 5, " two  words ")
+expect parse_request("SET tea 0") == :set("tea", 0, "")
+expect parse_request("set tea 5") is none
+expect parse_request("") is none
+
+test "the largest SET fits in a line" {
+  line = "SET {"i".repeat(64)} 253402300799999 {"p".repeat(4_096)}"
+  expect line.size <= max_line_size and parse_request(line) is some(:set(_, _, _))
+}
+
+test "a SET with a bad part is invalid" {
+  line = each(
+    "SET",
+    "SET tea",
+    "SET  5",
+    "SET thé 5",
+    "SET {"i".repeat(65)} 5",
+    "SET tea -1",
+    "SET tea +1",
+    "SET tea 253402300800000",
+    "SET tea 99999999999999999999",
+    "SET tea 5 a\rb",
+    "SET tea 5 {"p".repeat(4_097)}",
+  )
+  expect parse_request(line) == :invalid
+}
+
+expect parse_request(concat(["SET tea 5 ", [0xff]])) == :invalid
+
+test "no line makes the parser panic" (verb: Bool, rest: List<u8>) {
+  _ = parse_request(concat([if verb { "SET " } else { "" }, rest]))
+}

@@ -1,0 +1,27 @@
+// A timer, and the limits on its parts.
+import bytes { Bytes }
+
+pub const max_id_size = 64
+pub const max_payload_size = 4_096
+const max_deadline = 253_402_300_799_999  // The last millisecond of the year 9999.
+
+pub type Id = Text where 1 <= it.size <= max_id_size and it.bytes.all(byte => byte is '!'..='~')
+
+// In milliseconds since 1970 began, in UTC.
+pub type Deadline = Int where 0 <= it <= max_deadline
+
+// A payload is sent back as the end of a line, so it can't hold a line ending.
+pub type Payload = Text where it.size <= max_payload_size and not it.has('\n') and not it.has('\r')
+
+// Each client chooses its own ids, so a timer is known by its owner's name and its id together.
+pub data Key { owner: Text, id: Text }
+pub Key is Ordered
+
+pub data Timer {
+  key: Key,
+  deadline: Deadline,
+  serial: Int,  // A timer that was set later has a higher one.
+  payload: Text,
+}
+
+pub Timer is Bytes
