@@ -107,3 +107,26 @@ test "a timer that can't be saved isn't set" {
     expect send("ann", "SET tea {far}\n") == "OK\n"
   })
 }
+
+// ## Listing timers
+
+test "a client lists its own timers, in order of id" {
+  with_server(() => {
+    sign_in("ann")
+    sign_in("bob")
+    expect send("ann", "SET tea {far} two  cups\nSET egg {far + 1}\n") == "OK\nOK\n"
+    expect send("bob", "LIST\nSET bus {far}\n") == "OK\nOK\n"
+    expect send("ann", "LIST\n") == "PENDING egg {far + 1}\nPENDING tea {far} two  cups\nOK\n"
+    expect send("bob", "LIST\n") == "PENDING bus {far}\nOK\n"
+  })
+}
+
+test "a list that takes several pages has each timer once" {
+  count = each(engine.page_size, engine.page_size + 1)
+  ids = List.filled_by(count, i => i.zero_pad(3))
+  with_server(() => {
+    sign_in("ann")
+    for id in ids { expect send("ann", "SET {id} {far}\n") == "OK\n" }
+    expect send("ann", "LIST\n") == ids.map(id => "PENDING {id} {far}\n").join("") + "OK\n"
+  })
+}

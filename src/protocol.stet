@@ -1,11 +1,12 @@
 // The lines that clients send and are sent. README.md describes them.
-import ./timer { Deadline, Id, Payload }
+import ./timer { Deadline, Id, Payload, Timer }
 
 // This leaves room for the verb, the deadline and the spaces.
 pub const max_line_size = timer.max_id_size + timer.max_payload_size + 64
 
 pub type Request =
   | set(id: Id, deadline: Deadline, payload: Payload)
+  | list
   | invalid  // It has a request's verb, but the rest is wrong.
 
 // Returns the token in a connection's first line.
@@ -16,6 +17,7 @@ pub fn parse_request(line: [u8]) -> Request? {
   (verb, arguments) = line.cut(' ')
   request = match verb {
     "SET" => parse_set(arguments else [])
+    "LIST" => if arguments is none { some(Request.list) } else { none }
     else => return none
   }
 
@@ -30,4 +32,11 @@ fn parse_set(arguments: [u8]) -> Request? {
     try Deadline.of(try deadline.parse_digits(10)),
     try Payload.of(payload else ""),
   )
+}
+
+pub fn pending_line(timer: Timer) -> Text { "PENDING {describe(timer)}\n" }
+
+fn describe(timer: Timer) -> Text {
+  if timer.payload.is_empty() { return "{timer.key.id} {timer.deadline}" }
+  "{timer.key.id} {timer.deadline} {timer.payload}"
 }

@@ -21,3 +21,14 @@ pub fn Schedule.restore(edit self, timer: Timer) {
   _ = @pending.put(timer.key, timer)
   @next_serial = max(@next_serial, timer.serial + 1)
 }
+
+// Returns up to `limit` of an owner's timers whose ids come after `after`, in order of id.
+pub fn Schedule.page(self, owner: Str, after: Str, limit: Size) -> List<Timer> {
+  var timers = List<Timer>()
+  for entry in @pending.iter().greater_than(Key { owner, id: after }) {
+    if entry.value.key.owner != owner or timers.size == limit { break }
+    timers.push(entry.value)
+  }
+
+  timers
+}

@@ -7,7 +7,7 @@ import ./timer { Deadline, Key, Timer }
 pub type Refusal =
   | exists  // The client already has a timer with that id.
 
-pub type State { schedule: Schedule = Schedule() }
+pub type State { pub readonly schedule: Schedule = Schedule() }
 
 pub fn State.new() -> State { State {} }
 

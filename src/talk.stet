@@ -25,7 +25,7 @@ pub fn handle_connection(edit connection: listener.Connection, tokens: config.To
 
     // The client may be speaking some other protocol, so its later lines mustn't run as requests.
     request = protocol.parse_request(line) else return connection.send("BYE syntax\n")
-    connection.send(respond(owner, request))
+    respond(edit connection, owner, request)
   }
 }
 
@@ -49,10 +49,25 @@ fn sign_in(edit connection: listener.Connection, tokens: config.Tokens) -> Text?
   none
 }
 
-fn respond(owner: Str, request: Request) -> Text {
+fn respond(edit connection: listener.Connection, owner: Str, request: Request) {
   match request {
-    :set(id, deadline, payload) => execute(:set(Key { owner, id }, deadline, payload))
-    :invalid => "ERR invalid\n"
+    :set(id, deadline, payload) =>
+      connection.send(execute(:set(Key { owner, id }, deadline, payload)))
+    :list => send_pending(edit connection, owner)
+    :invalid => connection.send("ERR invalid\n")
+  }
+}
+
+fn send_pending(edit connection: listener.Connection, owner: Str) {
+  var last_id = ""
+  loop {
+    page = engine.pending_after(owner, last_id) catch _ {
+      return connection.send("ERR unavailable\n")
+    }
+
+    connection.send(page.map(timer => protocol.pending_line(timer)).join(""))
+    if page.size < engine.page_size { return connection.send("OK\n") }
+    last_id = page[page.size - 1].key.id
   }
 }
 
