@@ -1,0 +1,39 @@
+fn key(id: Str) -> Key { Key { owner: "ann", id } }
+
+fn schedule_of(timers: [(Str, Deadline)]) -> Schedule {
+  var schedule = Schedule()
+  for (id, deadline) in timers { expect schedule.add(key(id), deadline, "") }
+  schedule
+}
+
+fn Schedule.due_ids(edit self, now: Int) -> Text {
+  @take_due(now).map(timer => timer.key.id).join(" ")
+}
+
+test "timers come out by deadline, and then in the order in which they were set" {
+  var schedule = schedule_of([("e", 30), ("z", 20), ("b", 10), ("a", 20), ("m", 20)])
+  expect schedule.first_deadline() == 10
+  expect schedule.due_ids(9) == ""
+  expect schedule.due_ids(20) == "b z a m"
+  expect schedule.due_ids(20) == ""
+  expect schedule.first_deadline() == 30
+}
+
+test "a key that's removed and set again has only its new deadline and its new place" {
+  var schedule = schedule_of([("a", 10), ("b", 20), ("c", 20), ("d", 20), ("e", 20)])
+  expect schedule.remove(key("a")) and schedule.add(key("a"), 30, "")
+  expect schedule.remove(key("b")) and schedule.add(key("b"), 20, "")
+  expect schedule.remove(key("d")) and not schedule.remove(key("d"))
+  expect schedule.due_ids(29) == "c e b"
+  expect schedule.due_ids(30) == "a"
+}
+
+test "removed timers don't pile up in the heap" {
+  var schedule = schedule_of([("kept", 10)])
+  for _ in 0..100 {
+    expect schedule.add(key("retry"), 20, "") and schedule.remove(key("retry"))
+    expect schedule.heap.size <= 2
+  }
+
+  expect schedule.due_ids(20) == "kept"
+}
