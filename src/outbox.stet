@@ -1,0 +1,46 @@
+// One client's batches, each kept from the tick that made it until it's acknowledged.
+import sorted { SortedMap }
+import ./timer { Timer }
+
+// The timers that one tick fired for one client. A batch never changes, so a client that's sent it
+// again can tell by its number. It's Frozen so that a connection can send it without a copy.
+pub data Batch { number: Int, timers: Frozen<List<Timer>> }
+
+pub type Outbox {
+  pub readonly batches: SortedMap<Int, Batch> = SortedMap.new(),
+  pub readonly last_number: Int = 0,
+}
+
+pub fn Outbox.new() -> Outbox { Outbox {} }
+
+pub fn Outbox.add(edit self, take timers: List<Timer>) {
+  @last_number += 1
+  _ = @batches.put(@last_number, Batch { number: @last_number, timers: Frozen.of(timers) })
+}
+
+// Returns the batch, unless it was removed before or never made.
+pub fn Outbox.remove(edit self, number: Int) -> Batch? { @batches.remove(number) }
+
+// Returns up to `limit` of the batches that come after the number `after`, oldest first.
+pub fn Outbox.page(self, after: Int, limit: Size) -> List<Batch> {
+  var page = List<Batch>()
+  for entry in @batches.iter().greater_than(after) {
+    if page.size == limit { break }
+    page.push(entry.value)
+  }
+
+  page
+}
+
+// ## Loading a snapshot
+
+pub fn Outbox.restore_last_number(edit self, number: Int) {
+  @last_number = max(@last_number, number)
+}
+
+// Adds a timer to the end of a batch.
+pub fn Outbox.restore_timer(edit self, number: Int, timer: Timer) {
+  @restore_last_number(number)
+  edit batch = @batches.get_or_insert(number, Batch { number, timers: Frozen.of(List<Timer>()) })
+  batch.timers.edit_value(timers => timers.push(timer))
+}
