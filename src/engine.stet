@@ -1,8 +1,11 @@
 // Runs commands on the State one at a time. Each is on disk before its caller gets an answer, and a
-// restart runs them again.
+// restart runs them again. A query only sees what's on disk, so no batch is sent that a crash could
+// undo, and then make again with other timers.
 import bytes { Bytes }
 import error
+import tasks
 import server/state_machine
+import ./outbox { Batch }
 import ./state { Refusal, State }
 import ./timer { Deadline, Key, Timer }
 
@@ -10,29 +13,81 @@ import ./timer { Deadline, Key, Timer }
 // others.
 pub const page_size = 256
 
-pub type Command = set(key: Key, deadline: Deadline, payload: Text)
+pub type Command =
+  | set(key: Key, deadline: Deadline, payload: Text)
+  | acknowledge(owner: Text, number: Int)
+  | tick(now: Int)
+
 pub Command is Bytes
 
-data Query { owner: Text, after_id: Text }
+// What a command answers.
+data Outcome { owners_with_new_batch: List<Text> = [] }
 
-pub shared port Engine = state_machine.Machine<State, Command, Query, (), Refusal, List<Timer>>
+type Query = pending(owner: Text, after_id: Text) | batches(owner: Text, after_number: Int)
+type Page = pending(List<Timer>) | batches(List<Batch>)
+
+pub shared port Engine = state_machine.Machine<State, Command, Query, Outcome, Refusal, Page>
 
 // Loads the State from `folder`, and keeps the engine running until `serve` returns.
 pub fn run(folder: Path, serve: concurrent fn() fails error.Error) {
-  state_machine.run(Engine, folder, State.new, execute: apply, look_up: answer, serve: serve)
+  state_machine.run(
+    Engine,
+    folder,
+    State.new,
+    // Ticks and acknowledgements go on when memory is short, since they're what frees it.
+    config: state_machine.Config<Command> { may_grow: is_set },
+    execute: apply,
+    look_up: answer,
+    serve: serve,
+    precheck: refuse_idle_tick,
+    // These keys only wake connections. No query has one, so each waits for all earlier commands.
+    keys: state_machine.Keys<Query, Outcome> { changed_by: owners_to_wake, read_by: no_key },
+  )
 }
 
-fn apply(edit state: State, command: Command) {
+fn is_set(command: Command) -> Bool { command is :set(_, _, _) }
+
+fn owners_to_wake(outcome: Outcome) -> List<Text> { outcome.owners_with_new_batch }
+
+fn no_key(_query: Query) -> Text? { none }
+
+// This keeps a server with nothing due from writing to its disk on every tick.
+fn refuse_idle_tick(state: State, command: Command) {
+  :tick(now) = command else return
+  deadline = state.schedule.first_deadline() else fail Refusal.nothing_due
+  if deadline > now { fail Refusal.nothing_due }
+}
+
+fn apply(edit state: State, command: Command) -> Outcome {
   match command {
     :set(key, deadline, payload) => state.set(key, deadline, payload)
+    :acknowledge(owner, number) => state.acknowledge(owner, number)
+    :tick(now) => return Outcome { owners_with_new_batch: state.tick(now) }
   }
+
+  Outcome {}
 }
 
-fn answer(state: State, query: Query) -> List<Timer> {
-  state.schedule.page(query.owner, query.after_id, page_size)
+fn answer(state: State, query: Query) -> Page {
+  match query {
+    :pending(owner, after_id) => :pending(state.schedule.page(owner, after_id, page_size))
+    :batches(owner, after_number) => :batches(state.batches_after(owner, after_number, page_size))
+  }
 }
 
 // Returns the next page of an owner's pending timers. The first comes after the id "".
 pub fn pending_after(owner: Str, id: Str) -> List<Timer> {
-  state_machine.look_up(Engine, Query { owner, after_id: id })
+  :pending(timers) =
+    state_machine.look_up(Engine, :pending(owner, id)) else panic("the page is of another kind")
+  timers
 }
+
+// Returns the next page of an owner's unacknowledged batches. The first comes after the number 0.
+pub fn batches_after(owner: Str, number: Int) -> List<Batch> {
+  :batches(batches) =
+    state_machine.look_up(Engine, :batches(owner, number)) else panic("the page is of another kind")
+  batches
+}
+
+// Returns the Notify that's woken when an owner has a new batch.
+pub fn news_for(owner: Str) -> tasks.Notify { state_machine.on_change(owner) }

@@ -1,4 +1,4 @@
-// TOKENS=NAME:TOKEN,… timers --listen HOST:PORT [--data DIR]
+// TOKENS=NAME:TOKEN,… timers --listen HOST:PORT [--data DIR] [--tick DURATION]
 //
 // Holds its clients' timers, and sends each one to its owner when it falls due. README.md describes
 // the protocol.
@@ -12,10 +12,14 @@ import server/listener
 import server/state_machine
 import ./engine { Engine }
 import ./talk
+import ./ticker
+
+type Period = Duration where it >= 1ms
 
 data Options is cli.Cli {
-  listen: net.Address,  // where clients connect
-  data: cli.File?,      // the folder that holds the timers (data by default)
+  listen: net.Address,   // where clients connect
+  data: cli.File?,       // the folder that holds the timers (data by default)
+  tick: Period = 100ms,  // how often to fire the timers that are due
 }
 
 fn serve(options: Options, tokens: config.Tokens) {
@@ -27,6 +31,7 @@ fn serve(options: Options, tokens: config.Tokens) {
     port => Console.line("listening on {address.line_with_port(port)}"),
     connection => talk.handle_connection(edit connection, tokens),
     talk.send_goodbye,
+    background: () => ticker.run(options.tick),
   )
   if not has_listened { tasks.quit(1) }
 }

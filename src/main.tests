@@ -1,7 +1,8 @@
 // These tests run the real main on a simulated network, disk and clock, so a wait takes no time and
 // a race can be repeated.
 import server/scenarios {
-  checkpoint, kill, power_loss, send_sigterm, set_disk_fault, start, wait, write_bytes,
+  checkpoint, close, kill, move_clock, power_loss, send_sigterm, set_disk_fault, start, wait,
+  write_bytes,
 }
 
 with scenarios
@@ -12,7 +13,7 @@ const far = 4_000_000_000_000
 // Starts the server with the clients ann and bob, and runs `scenario` against it.
 fn with_server(scenario: fn()) {
   tokens = "TOKENS=ann:ann-0123456789abcdef,bob:bob-0123456789abcdef"
-  scenarios.run(main, settings: ["--listen", "127.0.0.1:8090", tokens], scenario)
+  scenarios.run(main, settings: ["--listen", "127.0.0.1:8090", "--tick", "1s", tokens], scenario)
 }
 
 // Sends text on the named connection, which stays open, and returns what arrives within a second.
@@ -128,5 +129,139 @@ test "a list that takes several pages has each timer once" {
     sign_in("ann")
     for id in ids { expect send("ann", "SET {id} {far}\n") == "OK\n" }
     expect send("ann", "LIST\n") == ids.map(id => "PENDING {id} {far}\n").join("") + "OK\n"
+  })
+}
+
+// ## Firing timers
+
+fn now() -> Int { checkpoint().at }
+
+// Returns the next text that the server sends, which has to begin within `limit`.
+fn next_push(connection: Str, limit: Duration = 5s) -> Text {
+  write_bytes(connection, "", limit).bytes().utf8_lossy()
+}
+
+test "a timer is sent to its owner alone, on the first tick after its deadline" {
+  with_server(() => {
+    sign_in("ann")
+    sign_in("bob")
+    deadline = now() + 90_000  // This is longer than a stranger may stay silent.
+    expect send("ann", "SET tea {deadline} two cups\n") == "OK\n"
+    expect next_push("ann", Duration.from_ms(deadline - now() - 1)) == ""
+    expect next_push("ann", 1100ms) == "BATCH 1 1\nFIRED tea {deadline} two cups\n"
+    expect next_push("ann") == "" and receive("bob") == ""
+    expect send("ann", "LIST\n") == "OK\n"
+    expect send("bob", "ACK 1\n") == "ERR unknown\n"
+  })
+}
+
+test "the timers of one tick are one batch, by deadline and then in the order that they were set" {
+  with_server(() => {
+    sign_in("ann")
+    at = now() + 3_600_000
+    sets = "SET z {at + 9}\nSET y {at}\nSET a {at + 9}\nSET m {at + 9}\nSET later {far}\n"
+    expect send("ann", sets) == "OK\n".repeat(5)
+    move_clock(2h)
+    expect next_push("ann")
+      == "BATCH 1 4\nFIRED y {at}\nFIRED z {at + 9}\nFIRED a {at + 9}\nFIRED m {at + 9}\n"
+  })
+}
+
+test "a timer waits for its deadline when the clock is set back" {
+  with_server(() => {
+    sign_in("ann")
+    deadline = now() + 3_000
+    expect send("ann", "SET tea {deadline}\n") == "OK\n"
+    move_clock(-10s)
+    expect next_push("ann", 10s) == ""
+    expect next_push("ann") == "BATCH 1 1\nFIRED tea {deadline}\n"
+  })
+}
+
+// Sets a timer for two seconds from now, waits for it to be sent as batch `number`, and returns
+// that.
+fn fire(connection: Str, id: Str, number: Int) -> Text {
+  deadline = now() + 2_000
+  expect send(connection, "SET {id} {deadline}\n") == "OK\n"
+  batch = next_push(connection)
+  expect batch == "BATCH {number} 1\nFIRED {id} {deadline}\n"
+  batch
+}
+
+test "a client that reconnects is sent just the batches that it didn't acknowledge" {
+  outage = each(none, some(Outage.crash), some(Outage.power_cut), some(Outage.shutdown))
+  with_server(() => {
+    sign_in("ann")
+    first = fire("ann", "a", 1)
+    _ = fire("ann", "b", 2)
+    third = fire("ann", "c", 3)
+    expect send("ann", "ACK 2\nACK 2\nACK 4\nACK 0\n") == "OK\nOK\nERR unknown\nERR unknown\n"
+    close("ann")
+    if outage is some(kind) { restart(kind) }
+
+    expect send("ann/2", hello("ann")) == "OK\n{first}{third}"
+    expect send("ann/2", "ACK 3\nACK 1\n") == "OK\nOK\n"
+    close("ann/2")
+    if outage is some(kind) { restart(kind) }
+
+    sign_in("ann/3")
+    _ = fire("ann/3", "a", 4)
+  })
+}
+
+test "a timer that fell due while the server was down fires when it's back" {
+  with_server(() => {
+    sign_in("ann")
+    deadline = now() + 5_000
+    expect send("ann", "SET tea {deadline}\n") == "OK\n"
+    kill()
+    wait(1m)
+    start([])
+    wait(2s)
+    expect send("ann/2", hello("ann")) == "OK\nBATCH 1 1\nFIRED tea {deadline}\n"
+  })
+}
+
+test "a client that was away for many ticks is sent each batch once" {
+  count = engine.page_size + 1
+  with_server(() => {
+    sign_in("ann")
+    at = now() + 3_600_000
+    for i in 0..count { expect send("ann", "SET {i} {at + i * 60_000}\n") == "OK\n" }
+    close("ann")
+    move_clock(Duration.from_ms(at - now()))
+    for _ in 0..count {
+      wait(1500ms)
+      move_clock(58_500ms)
+    }
+
+    batches = List.filled_by(count, i => "BATCH {i + 1} 1\nFIRED {i} {at + i * 60_000}\n")
+    expect send("ann/2", hello("ann")) == "OK\n" + batches.join("")
+  })
+}
+
+test "on a full disk a timer fires late, and isn't sent before that's saved" {
+  with_server(() => {
+    sign_in("ann")
+    since = checkpoint()
+    deadline = now() + 2_000
+    expect send("ann", "SET tea {deadline}\n") == "OK\n"
+    set_disk_fault(:full)
+    expect next_push("ann", 10s) == ""
+    expect since.was_logged("timers can't fire")
+
+    set_disk_fault(:ok)
+    expect next_push("ann") == "BATCH 1 1\nFIRED tea {deadline}\n"
+  })
+}
+
+test "a tick with nothing due doesn't need the disk" {
+  with_server(() => {
+    sign_in("ann")
+    since = checkpoint()
+    expect send("ann", "SET tea {far}\n") == "OK\n"
+    set_disk_fault(:full, optional: true)
+    wait(5s)
+    expect not since.was_logged("timers can't fire")
   })
 }

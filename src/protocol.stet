@@ -1,4 +1,5 @@
 // The lines that clients send and are sent. README.md describes them.
+import ./outbox { Batch }
 import ./timer { Deadline, Id, Payload, Timer }
 
 // This leaves room for the verb, the deadline and the spaces.
@@ -7,7 +8,13 @@ pub const max_line_size = timer.max_id_size + timer.max_payload_size + 64
 pub type Request =
   | set(id: Id, deadline: Deadline, payload: Payload)
   | list
+  | acknowledge(number: Int)
   | invalid  // It has a request's verb, but the rest is wrong.
+
+// Why the server is closing a connection.
+pub type Goodbye = denied | syntax | too_long | idle | unavailable | shutdown
+
+pub fn Goodbye.line(self) -> Text { "BYE {@name}\n" }
 
 // Returns the token in a connection's first line.
 pub fn parse_hello(line: [u8]) -> Text? { try (try line.utf8()).strip_prefix("HELLO ") }
@@ -18,6 +25,7 @@ pub fn parse_request(line: [u8]) -> Request? {
   request = match verb {
     "SET" => parse_set(arguments else [])
     "LIST" => if arguments is none { some(Request.list) } else { none }
+    "ACK" => parse_acknowledge(arguments else [])
     else => return none
   }
 
@@ -33,6 +41,14 @@ fn parse_set(arguments: [u8]) -> Request? {
     try Payload.of(payload else ""),
   )
 }
+
+fn parse_acknowledge(arguments: [u8]) -> Request? {
+  :acknowledge(try Int.of(try arguments.parse_digits(10)))
+}
+
+pub fn batch_line(batch: Batch) -> Text { "BATCH {batch.number} {batch.timers.value.size}\n" }
+
+pub fn fired_line(timer: Timer) -> Text { "FIRED {describe(timer)}\n" }
 
 pub fn pending_line(timer: Timer) -> Text { "PENDING {describe(timer)}\n" }
 

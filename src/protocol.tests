@@ -5,6 +5,8 @@ expect parse_request("SET tea 5  two  words ") == :set("tea", 5, " two  words ")
 expect parse_request("SET tea 0") == :set("tea", 0, "")
 expect parse_request("LIST") == :list
 expect parse_request("LIST all") == :invalid
+expect parse_request("ACK 7") == :acknowledge(7)
+expect parse_request("ACK -7") == :invalid
 expect parse_request("set tea 5") is none
 expect parse_request("") is none
 

@@ -6,8 +6,9 @@ import ./schedule { Schedule }
 import ./timer { Deadline, Key, Timer }
 
 pub type Refusal =
-  | exists   // The client already has a timer with that id.
-  | unknown  // The client has no such batch.
+  | exists       // The client already has a timer with that id.
+  | unknown      // The client has no such batch.
+  | nothing_due  // A tick would fire no timer.
 
 pub type State {
   pub readonly schedule: Schedule = Schedule(),

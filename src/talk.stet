@@ -1,4 +1,5 @@
-// Handles one connection: it signs the client in, and then answers its requests.
+// Handles one connection: it signs the client in, and then answers its requests and sends its
+// batches.
 import error
 import net
 import tasks
@@ -7,52 +8,86 @@ import server/config
 import server/listener
 import server/state_machine
 import ./engine { Command, Engine }
-import ./protocol { Request }
+import ./protocol { Goodbye, Request }
 import ./state { Refusal }
 import ./timer { Key }
 
 pub const options: listener.Options = listener.Options {
+  read_timeout: 60s,
   shutdown_timeout: 4s,
   files_per_connection: 0,
   limits: tasks.Limits { cpu: :per_slice(10s), memory: 16 << 20 },
 }
 
 pub fn handle_connection(edit connection: listener.Connection, tokens: config.Tokens) {
-  owner = sign_in(edit connection, tokens) else return
-  loop {
-    connection.mark_idle()  // A shutdown doesn't wait for a connection that is between requests.
-    line = connection.read_line(protocol.max_line_size)
-
-    // The client may be speaking some other protocol, so its later lines mustn't run as requests.
-    request = protocol.parse_request(line) else return connection.send("BYE syntax\n")
-    respond(edit connection, owner, request)
+  {
+    owner = sign_in(edit connection, tokens)
+    connection.idle_timeout = forever  // A client may only listen. TCP keepalive drops a dead one.
+    converse(edit connection, owner)
+  } catch Goodbye(goodbye) {
+    connection.send(goodbye.line())
   }
 }
 
-// Answers the first line, and returns the client's name if it had a valid token.
-fn sign_in(edit connection: listener.Connection, tokens: config.Tokens) -> Text? {
+// Answers the first line, and returns the name that its token belongs to.
+fn sign_in(edit connection: listener.Connection, tokens: config.Tokens) -> Text {
   connection.mark_idle()
-  token = protocol.parse_hello(connection.read_line(protocol.max_line_size)) else {
-    connection.send("BYE syntax\n")
-    return none
+  token =
+    protocol.parse_hello(connection.read_line(protocol.max_line_size)) else fail Goodbye.syntax
+  name = match auth_throttle.verify_token_text(connection.socket, token, tokens) {
+    :valid(name) => name
+    :invalid => fail Goodbye.denied
+    :try_later => fail Goodbye.unavailable
   }
 
-  match auth_throttle.verify_token_text(connection.socket, token, tokens) {
-    :valid(name) => {
-      connection.send("OK\n")
-      return name
+  connection.send("OK\n")
+  name
+}
+
+fn converse(edit connection: listener.Connection, owner: Str) {
+  news = engine.news_for(owner)
+  var last_sent = 0  // so a new connection begins with all the unacknowledged batches
+  loop {
+    // The watch begins first, so that it notices a batch that's made while others are being sent.
+    news.watch(watch => {
+      last_sent = send_batches(edit connection, owner, after: last_sent)
+      while not watch.was_woken() {
+        // A shutdown doesn't wait for a connection that is between requests.
+        connection.mark_idle()
+        line =
+          connection.read_line_or(protocol.max_line_size, news, () => watch.was_woken()) else break
+
+        // The client may be speaking another protocol, so its later lines mustn't run as requests.
+        request = protocol.parse_request(line) else fail Goodbye.syntax
+        respond(edit connection, owner, request)
+      }
+    })
+  }
+}
+
+// Sends the unacknowledged batches that follow the number `after`, and returns the last number.
+fn send_batches(edit connection: listener.Connection, owner: Str, after: Int) -> Int {
+  var last_sent = after
+  loop {
+    page = engine.batches_after(owner, last_sent) catch _ { fail Goodbye.unavailable }
+    for batch in page {
+      connection.send(protocol.batch_line(batch))
+      for timers in batch.timers.value.chunks(engine.page_size) {
+        connection.send(timers.map(timer => protocol.fired_line(timer)).join(""))
+      }
+
+      last_sent = batch.number
     }
-    :invalid => connection.send("BYE denied\n")
-    :try_later => connection.send("BYE unavailable\n")
-  }
 
-  none
+    if page.size < engine.page_size { return last_sent }
+  }
 }
 
 fn respond(edit connection: listener.Connection, owner: Str, request: Request) {
   match request {
     :set(id, deadline, payload) =>
       connection.send(execute(:set(Key { owner, id }, deadline, payload)))
+    :acknowledge(number) => connection.send(execute(:acknowledge(owner, number)))
     :list => send_pending(edit connection, owner)
     :invalid => connection.send("ERR invalid\n")
   }
@@ -72,7 +107,7 @@ fn send_pending(edit connection: listener.Connection, owner: Str) {
 }
 
 fn execute(command: Command) -> Text {
-  state_machine.execute(Engine, command) catch e {
+  _ = state_machine.execute(Engine, command) catch e {
     return match e {
       Refusal(reason) => "ERR {reason.name}\n"
       error.Error(failure) => failure_reply(failure)
@@ -88,13 +123,13 @@ fn failure_reply(failure: error.Error) -> Text {
 
 // The listener calls this whenever a connection ends, unless handle_connection returned normally.
 pub fn send_goodbye(socket: net.Conn, reason: listener.EndReason) {
-  line = match reason {
-    :full => "BYE unavailable\n"
-    :draining => "BYE shutdown\n"
-    :idle => "BYE idle\n"
-    :too_long => "BYE too_long\n"
+  goodbye: Goodbye = match reason {
+    :full => :unavailable
+    :draining => :shutdown
+    :idle => :idle
+    :too_long => :too_long
     :stopped(_) | :closed | :aborted => return
   }
 
-  _ = Net.write(socket, line)
+  _ = Net.write(socket, goodbye.line())
 }
