@@ -15,6 +15,7 @@ pub const page_size = 256
 
 pub type Command =
   | set(key: Key, deadline: Deadline, payload: Text)
+  | cancel(Key)
   | acknowledge(owner: Text, number: Int)
   | tick(now: Int)
 
@@ -34,7 +35,7 @@ pub fn run(folder: Path, serve: concurrent fn() fails error.Error) {
     Engine,
     folder,
     State.new,
-    // Ticks and acknowledgements go on when memory is short, since they're what frees it.
+    // The other commands go on when memory is short, since they're what frees it.
     config: state_machine.Config<Command> { may_grow: is_set },
     execute: apply,
     look_up: answer,
@@ -61,6 +62,7 @@ fn refuse_idle_tick(state: State, command: Command) {
 fn apply(edit state: State, command: Command) -> Outcome {
   match command {
     :set(key, deadline, payload) => state.set(key, deadline, payload)
+    :cancel(key) => state.cancel(key)
     :acknowledge(owner, number) => state.acknowledge(owner, number)
     :tick(now) => return Outcome { owners_with_new_batch: state.tick(now) }
   }

@@ -265,3 +265,46 @@ test "a tick with nothing due doesn't need the disk" {
     expect not since.was_logged("timers can't fire")
   })
 }
+
+// ## Cancelling timers
+
+test "a cancelled timer is never sent, even after a restart, and its id is free again" {
+  outage = each(Outage.all)
+  with_server(() => {
+    sign_in("ann")
+    expect send("ann", "SET tea {now() + 3_000}\nCANCEL tea\n") == "OK\nOK\n"
+    expect send("ann", "CANCEL tea\nLIST\n") == "ERR unknown\nOK\n"
+    restart(outage)
+    sign_in("ann/2")
+    expect next_push("ann/2", 10s) == ""
+    _ = fire("ann/2", "tea", 1)
+  })
+}
+
+test "a timer can't be cancelled by another client, or once it has fired" {
+  with_server(() => {
+    sign_in("ann")
+    sign_in("bob")
+    expect send("ann", "SET egg {far}\n") == "OK\n"
+    _ = fire("ann", "tea", 1)
+    expect send("bob", "CANCEL egg\nCANCEL tea\n") == "ERR unknown\nERR unknown\n"
+    expect send("ann", "CANCEL tea\nLIST\n") == "ERR fired\nPENDING egg {far}\nOK\n"
+  })
+}
+
+// `simulate` runs this many times, with the server's tasks in different orders.
+test "when a cancel races a tick, the timer is either cancelled or sent" {
+  delay = each(770ms, 785ms, 790ms, 810ms)  // The next tick is about 790 ms away.
+  with_server(() => {
+    sign_in("ann")
+    _ = fire("ann", "first", 1)
+    expect send("ann", "SET tea 1\n") == "OK\n"
+    heard = simulate(only: [], () => {
+      wait(delay)
+      send("ann", "CANCEL tea\n") + next_push("ann")
+    })
+
+    batch = "BATCH 2 1\nFIRED tea 1\n"
+    expect ["OK\n", "{batch}ERR fired\n", "ERR fired\n{batch}"].has(heard)
+  })
+}

@@ -7,6 +7,7 @@ pub const max_line_size = timer.max_id_size + timer.max_payload_size + 64
 
 pub type Request =
   | set(id: Id, deadline: Deadline, payload: Payload)
+  | cancel(id: Id)
   | list
   | acknowledge(number: Int)
   | invalid  // It has a request's verb, but the rest is wrong.
@@ -24,6 +25,7 @@ pub fn parse_request(line: [u8]) -> Request? {
   (verb, arguments) = line.cut(' ')
   request = match verb {
     "SET" => parse_set(arguments else [])
+    "CANCEL" => parse_cancel(arguments else [])
     "LIST" => if arguments is none { some(Request.list) } else { none }
     "ACK" => parse_acknowledge(arguments else [])
     else => return none
@@ -41,6 +43,8 @@ fn parse_set(arguments: [u8]) -> Request? {
     try Payload.of(payload else ""),
   )
 }
+
+fn parse_cancel(arguments: [u8]) -> Request? { :cancel(try Id.of(try arguments.utf8())) }
 
 fn parse_acknowledge(arguments: [u8]) -> Request? {
   :acknowledge(try Int.of(try arguments.parse_digits(10)))

@@ -7,6 +7,8 @@ expect parse_request("LIST") == :list
 expect parse_request("LIST all") == :invalid
 expect parse_request("ACK 7") == :acknowledge(7)
 expect parse_request("ACK -7") == :invalid
+expect parse_request("CANCEL tea") == :cancel("tea")
+expect parse_request("CANCEL tea egg") == :invalid
 expect parse_request("set tea 5") is none
 expect parse_request("") is none
 

@@ -7,15 +7,16 @@ import ./timer { Deadline, Key, Timer }
 
 pub type Refusal =
   | exists       // The client already has a timer with that id.
-  | unknown      // The client has no such batch.
+  | unknown      // The client has no such timer or batch.
+  | fired        // The timer is already in a batch, so it's too late to cancel it.
   | nothing_due  // A tick would fire no timer.
 
 pub type State {
   pub readonly schedule: Schedule = Schedule(),
   outboxes: Map<Text, Outbox> = Map(),
 
-  // Each client's ids, from when they're set until they're acknowledged. One that has fired stays
-  // in use, or a SET that's repeated after a lost reply could wake its client twice.
+  // Each client's ids, from when they're set until they're cancelled or acknowledged. One that has
+  // fired stays in use, or a SET that's repeated after a lost reply could wake its client twice.
   ids_in_use: Map<Text, Set<Text>> = Map(),
 }
 
@@ -36,6 +37,14 @@ fn State.release_id(edit self, key: Key) {
 pub fn State.set(edit self, key: Key, deadline: Deadline, payload: Str) {
   if @is_in_use(key) or not @schedule.add(key, deadline, payload) { fail Refusal.exists }
   @reserve_id(key)
+}
+
+pub fn State.cancel(edit self, key: Key) {
+  if not @schedule.remove(key) {
+    fail if @is_in_use(key) { Refusal.fired } else { Refusal.unknown }
+  }
+
+  @release_id(key)
 }
 
 // Fires the timers that are due at `now`, as one batch for each owner. Returns those owners.

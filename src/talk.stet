@@ -88,6 +88,7 @@ fn respond(edit connection: listener.Connection, owner: Str, request: Request) {
     :set(id, deadline, payload) =>
       connection.send(execute(:set(Key { owner, id }, deadline, payload)))
     :acknowledge(number) => connection.send(execute(:acknowledge(owner, number)))
+    :cancel(id) => connection.send(execute(:cancel(Key { owner, id })))
     :list => send_pending(edit connection, owner)
     :invalid => connection.send("ERR invalid\n")
   }
