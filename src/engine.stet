@@ -91,5 +91,5 @@ pub fn batches_after(owner: Str, number: Int) -> List<Batch> {
   batches
 }
 
-// Returns the Notify that's woken when an owner has a new batch.
+// Returns the Notify that's woken when an owner has a new batch, or signs in again.
 pub fn news_for(owner: Str) -> tasks.Notify { state_machine.on_change(owner) }

@@ -11,6 +11,7 @@ import server/config
 import server/listener
 import server/state_machine
 import ./engine { Engine }
+import ./sessions { Sessions }
 import ./talk
 import ./ticker
 
@@ -44,5 +45,7 @@ fn main() {
   tokens = config.tokens_from_env("TOKENS")
   folder: Path = options.data?.path() else "data"
   config.reserve_port(options.listen.host, options.listen.port)
-  with Engine = state_machine.new() { engine.run(folder, () => serve(options, tokens)) }
+  with Engine = state_machine.new(), Sessions = sessions.new() {
+    engine.run(folder, () => serve(options, tokens))
+  }
 }

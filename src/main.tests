@@ -308,3 +308,45 @@ test "when a cancel races a tick, the timer is either cancelled or sent" {
     expect ["OK\n", "{batch}ERR fired\n", "ERR fired\n{batch}"].has(heard)
   })
 }
+
+// ## Several connections
+
+test "a client's new connection replaces its old one" {
+  with_server(() => {
+    sign_in("ann")
+    sign_in("bob")
+    batch = fire("ann", "tea", 1)
+    expect send("ann/2", hello("ann")) == "OK\n{batch}"
+
+    farewell = write_bytes("ann", "", 1s)
+    expect farewell.bytes() == "BYE replaced\n" and farewell.is_closed()
+    _ = fire("ann/2", "egg", 2)
+    _ = fire("bob", "bus", 1)
+  })
+}
+
+test "a batch whose ACK was confirmed isn't sent to a connection that was opening meanwhile" {
+  with_server(() => {
+    sign_in("ann")
+    batch = fire("ann", "tea", 1)
+    (old_heard, new_heard) = simulate(
+      only: [],
+      () => tasks.all(() => send("ann", "ACK 1\n"), () => send("ann/2", hello("ann"))),
+    )
+
+    expect new_heard == "OK\n" or (new_heard == "OK\n{batch}" and not old_heard.contains("OK"))
+  })
+}
+
+test "clients that set timers at the same time each get their own" {
+  with_server(() => {
+    names = ["ann", "bob"]
+    for name in names { sign_in(name) }
+    deadline = now() + 3_000
+    heard = simulate(only: [], () => tasks.map(names, name => {
+      send(name, "SET tea {deadline} for {name}\n") + next_push(name)
+    }))
+
+    expect heard == names.map(name => "OK\nBATCH 1 1\nFIRED tea {deadline} for {name}\n")
+  })
+}

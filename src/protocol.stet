@@ -13,7 +13,7 @@ pub type Request =
   | invalid  // It has a request's verb, but the rest is wrong.
 
 // Why the server is closing a connection.
-pub type Goodbye = denied | syntax | too_long | idle | unavailable | shutdown
+pub type Goodbye = denied | syntax | too_long | idle | replaced | unavailable | shutdown
 
 pub fn Goodbye.line(self) -> Text { "BYE {@name}\n" }
 

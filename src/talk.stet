@@ -9,6 +9,7 @@ import server/listener
 import server/state_machine
 import ./engine { Command, Engine }
 import ./protocol { Goodbye, Request }
+import ./sessions { Session, Sessions }
 import ./state { Refusal }
 import ./timer { Key }
 
@@ -21,16 +22,16 @@ pub const options: listener.Options = listener.Options {
 
 pub fn handle_connection(edit connection: listener.Connection, tokens: config.Tokens) {
   {
-    owner = sign_in(edit connection, tokens)
+    session = sign_in(edit connection, tokens)
     connection.idle_timeout = forever  // A client may only listen. TCP keepalive drops a dead one.
-    converse(edit connection, owner)
+    converse(edit connection, session)
   } catch Goodbye(goodbye) {
     connection.send(goodbye.line())
   }
 }
 
-// Answers the first line, and returns the name that its token belongs to.
-fn sign_in(edit connection: listener.Connection, tokens: config.Tokens) -> Text {
+// Answers the first line, and begins a session for the client that its token belongs to.
+fn sign_in(edit connection: listener.Connection, tokens: config.Tokens) -> Session {
   connection.mark_idle()
   token =
     protocol.parse_hello(connection.read_line(protocol.max_line_size)) else fail Goodbye.syntax
@@ -40,17 +41,18 @@ fn sign_in(edit connection: listener.Connection, tokens: config.Tokens) -> Text 
     :try_later => fail Goodbye.unavailable
   }
 
+  session = Sessions.begin(name)
   connection.send("OK\n")
-  name
+  session
 }
 
-fn converse(edit connection: listener.Connection, owner: Str) {
-  news = engine.news_for(owner)
+fn converse(edit connection: listener.Connection, session: Session) {
+  news = engine.news_for(session.owner)
   var last_sent = 0  // so a new connection begins with all the unacknowledged batches
   loop {
     // The watch begins first, so that it notices a batch that's made while others are being sent.
     news.watch(watch => {
-      last_sent = send_batches(edit connection, owner, after: last_sent)
+      last_sent = send_batches(edit connection, session, after: last_sent)
       while not watch.was_woken() {
         // A shutdown doesn't wait for a connection that is between requests.
         connection.mark_idle()
@@ -59,20 +61,22 @@ fn converse(edit connection: listener.Connection, owner: Str) {
 
         // The client may be speaking another protocol, so its later lines mustn't run as requests.
         request = protocol.parse_request(line) else fail Goodbye.syntax
-        respond(edit connection, owner, request)
+        respond(edit connection, session, request)
       }
     })
   }
 }
 
 // Sends the unacknowledged batches that follow the number `after`, and returns the last number.
-fn send_batches(edit connection: listener.Connection, owner: Str, after: Int) -> Int {
+fn send_batches(edit connection: listener.Connection, session: Session, after: Int) -> Int {
   var last_sent = after
   loop {
-    page = engine.batches_after(owner, last_sent) catch _ { fail Goodbye.unavailable }
+    page = engine.batches_after(session.owner, last_sent) catch _ { fail Goodbye.unavailable }
+    check_not_replaced(session)
     for batch in page {
       connection.send(protocol.batch_line(batch))
       for timers in batch.timers.value.chunks(engine.page_size) {
+        check_not_replaced(session)  // A slow client can take long enough over a page for that.
         connection.send(timers.map(timer => protocol.fired_line(timer)).join(""))
       }
 
@@ -83,12 +87,14 @@ fn send_batches(edit connection: listener.Connection, owner: Str, after: Int) ->
   }
 }
 
-fn respond(edit connection: listener.Connection, owner: Str, request: Request) {
+fn respond(edit connection: listener.Connection, session: Session, request: Request) {
+  check_not_replaced(session)
+  owner = session.owner
   match request {
     :set(id, deadline, payload) =>
-      connection.send(execute(:set(Key { owner, id }, deadline, payload)))
-    :acknowledge(number) => connection.send(execute(:acknowledge(owner, number)))
-    :cancel(id) => connection.send(execute(:cancel(Key { owner, id })))
+      connection.send(execute(session, :set(Key { owner, id }, deadline, payload)))
+    :acknowledge(number) => connection.send(execute(session, :acknowledge(owner, number)))
+    :cancel(id) => connection.send(execute(session, :cancel(Key { owner, id })))
     :list => send_pending(edit connection, owner)
     :invalid => connection.send("ERR invalid\n")
   }
@@ -107,7 +113,7 @@ fn send_pending(edit connection: listener.Connection, owner: Str) {
   }
 }
 
-fn execute(command: Command) -> Text {
+fn execute(session: Session, command: Command) -> Text {
   _ = state_machine.execute(Engine, command) catch e {
     return match e {
       Refusal(reason) => "ERR {reason.name}\n"
@@ -115,7 +121,14 @@ fn execute(command: Command) -> Text {
     }
   }
 
+  // A newer connection may have been sent a batch while this one's ACK of it was being saved, so
+  // that ACK mustn't be confirmed.
+  check_not_replaced(session)
   "OK\n"
+}
+
+fn check_not_replaced(session: Session) {
+  if Sessions.is_replaced(session) { fail Goodbye.replaced }
 }
 
 fn failure_reply(failure: error.Error) -> Text {

@@ -1,0 +1,23 @@
+// Says which connection is each client's newest. Only that one is served, so that two connections
+// don't both act on a batch, and a client that reconnects needn't wait for a dead one to time out.
+import ./engine
+
+pub shared port Sessions = Counts { begin, is_replaced }
+
+pub data Session { owner: Text, number: Int }
+
+// How many times each client has signed in since the server started.
+pub type Counts { sign_ins: Map<Text, Int> = Map() }
+
+pub fn new() -> Counts { Counts {} }
+
+pub fn Counts.begin(edit self, owner: Str) -> Session {
+  number = (@sign_ins.get(owner) else 0) + 1
+  @sign_ins[owner] = number
+  engine.news_for(owner).wake_all()  // so that an older connection notices
+  Session { owner, number }
+}
+
+pub fn Counts.is_replaced(self, session: Session) -> Bool {
+  @sign_ins.get(session.owner) != session.number
+}
