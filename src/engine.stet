@@ -13,8 +13,9 @@ import ./timer { Deadline, Key, Timer }
 // others.
 pub const page_size = 256
 
+// A command holds the time or the quota that it ran with, so that a restart gets the same result.
 pub type Command =
-  | set(key: Key, deadline: Deadline, payload: Text)
+  | set(key: Key, deadline: Deadline, payload: Text, max_timers: Size)
   | cancel(Key)
   | acknowledge(owner: Text, number: Int)
   | tick(now: Int)
@@ -46,7 +47,7 @@ pub fn run(folder: Path, serve: concurrent fn() fails error.Error) {
   )
 }
 
-fn is_set(command: Command) -> Bool { command is :set(_, _, _) }
+fn is_set(command: Command) -> Bool { command is :set(_, _, _, _) }
 
 fn owners_to_wake(outcome: Outcome) -> List<Text> { outcome.owners_with_new_batch }
 
@@ -61,7 +62,7 @@ fn refuse_idle_tick(state: State, command: Command) {
 
 fn apply(edit state: State, command: Command) -> Outcome {
   match command {
-    :set(key, deadline, payload) => state.set(key, deadline, payload)
+    :set(key, deadline, payload, max_timers) => state.set(key, deadline, payload, max_timers)
     :cancel(key) => state.cancel(key)
     :acknowledge(owner, number) => state.acknowledge(owner, number)
     :tick(now) => return Outcome { owners_with_new_batch: state.tick(now) }

@@ -1,4 +1,4 @@
-// TOKENS=NAME:TOKEN,… timers --listen HOST:PORT [--data DIR] [--tick DURATION]
+// TOKENS=NAME:TOKEN,… timers --listen HOST:PORT [--data DIR] [--tick DURATION] [--max-timers N]
 //
 // Holds its clients' timers, and sends each one to its owner when it falls due. README.md describes
 // the protocol.
@@ -18,19 +18,20 @@ import ./ticker
 type Period = Duration where it >= 1ms
 
 data Options is cli.Cli {
-  listen: net.Address,   // where clients connect
-  data: cli.File?,       // the folder that holds the timers (data by default)
-  tick: Period = 100ms,  // how often to fire the timers that are due
+  listen: net.Address,         // where clients connect
+  data: cli.File?,             // the folder that holds the timers (data by default)
+  tick: Period = 100ms,        // how often to fire the timers that are due
+  max_timers: Size = 100_000,  // how many pending and unacknowledged timers each client may have
 }
 
-fn serve(options: Options, tokens: config.Tokens) {
+fn serve(options: Options, access: talk.Access) {
   address = options.listen
   has_listened = listener.serve(
     address.host,
     address.port,
     talk.options,
     port => Console.line("listening on {address.line_with_port(port)}"),
-    connection => talk.handle_connection(edit connection, tokens),
+    connection => talk.handle_connection(edit connection, access),
     talk.send_goodbye,
     background: () => ticker.run(options.tick),
   )
@@ -42,10 +43,10 @@ fn serve(options: Options, tokens: config.Tokens) {
 fn main() {
   system.private_file_modes()  // so that this machine's other users can't read what it saves
   options = cli.read<Options>("timers")
-  tokens = config.tokens_from_env("TOKENS")
+  access = talk.Access { tokens: config.tokens_from_env("TOKENS"), max_timers: options.max_timers }
   folder: Path = options.data?.path() else "data"
   config.reserve_port(options.listen.host, options.listen.port)
   with Engine = state_machine.new(), Sessions = sessions.new() {
-    engine.run(folder, () => serve(options, tokens))
+    engine.run(folder, () => serve(options, access))
   }
 }

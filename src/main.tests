@@ -11,9 +11,13 @@ with scenarios
 const far = 4_000_000_000_000
 
 // Starts the server with the clients ann and bob, and runs `scenario` against it.
-fn with_server(scenario: fn()) {
+fn with_server(scenario: fn(), max_timers: Str = "1000") {
   tokens = "TOKENS=ann:ann-0123456789abcdef,bob:bob-0123456789abcdef"
-  scenarios.run(main, settings: ["--listen", "127.0.0.1:8090", "--tick", "1s", tokens], scenario)
+  scenarios.run(
+    main,
+    settings: [tokens, "--listen", "127.0.0.1:8090", "--tick", "1s", "--max-timers", max_timers],
+    scenario,
+  )
 }
 
 // Sends text on the named connection, which stays open, and returns what arrives within a second.
@@ -348,5 +352,23 @@ test "clients that set timers at the same time each get their own" {
     }))
 
     expect heard == names.map(name => "OK\nBATCH 1 1\nFIRED tea {deadline} for {name}\n")
+  })
+}
+
+// ## Quotas
+
+test "a client's quota counts its pending and unacknowledged timers, and nobody else's" {
+  outage = each(Outage.all)
+  with_server(max_timers: "2", () => {
+    sign_in("ann")
+    batch = fire("ann", "a", 1)
+    expect send("ann", "SET b {far}\nSET c {far}\nSET b {far}\n") == "OK\nERR quota\nERR exists\n"
+    restart(outage)
+
+    sign_in("bob")
+    expect send("bob", "SET a {far}\n") == "OK\n"
+    expect send("ann/2", "{hello("ann")}SET c {far}\n") == "OK\n{batch}ERR quota\n"
+    expect send("ann/2", "ACK 1\nSET c {far}\nSET d {far}\n") == "OK\nOK\nERR quota\n"
+    expect send("ann/2", "CANCEL b\nSET d {far}\n") == "OK\nOK\n"
   })
 }

@@ -4,18 +4,18 @@ import ./engine
 
 pub shared port Sessions = Counts { begin, is_replaced }
 
-pub data Session { owner: Text, number: Int }
+pub data Session { owner: Text, number: Int, max_timers: Size }
 
 // How many times each client has signed in since the server started.
 pub type Counts { sign_ins: Map<Text, Int> = Map() }
 
 pub fn new() -> Counts { Counts {} }
 
-pub fn Counts.begin(edit self, owner: Str) -> Session {
+pub fn Counts.begin(edit self, owner: Str, max_timers: Size) -> Session {
   number = (@sign_ins.get(owner) else 0) + 1
   @sign_ins[owner] = number
   engine.news_for(owner).wake_all()  // so that an older connection notices
-  Session { owner, number }
+  Session { owner, number, max_timers }
 }
 
 pub fn Counts.is_replaced(self, session: Session) -> Bool {

@@ -9,6 +9,7 @@ pub type Refusal =
   | exists       // The client already has a timer with that id.
   | unknown      // The client has no such timer or batch.
   | fired        // The timer is already in a batch, so it's too late to cancel it.
+  | quota        // The client has as many timers as it may.
   | nothing_due  // A tick would fire no timer.
 
 pub type State {
@@ -26,6 +27,8 @@ fn State.is_in_use(self, key: Key) -> Bool {
   @ids_in_use.get(key.owner) is some(ids) and ids.has(key.id)
 }
 
+fn State.timer_count(self, owner: Str) -> Size { @ids_in_use.get(owner)?.size else 0 }
+
 fn State.reserve_id(edit self, key: Key) {
   _ = @ids_in_use.get_or_insert(key.owner, Set()).add(key.id)
 }
@@ -34,8 +37,10 @@ fn State.release_id(edit self, key: Key) {
   if edit @ids_in_use.get(key.owner) is some(ids) { ids.swap_remove(key.id) }
 }
 
-pub fn State.set(edit self, key: Key, deadline: Deadline, payload: Str) {
-  if @is_in_use(key) or not @schedule.add(key, deadline, payload) { fail Refusal.exists }
+pub fn State.set(edit self, key: Key, deadline: Deadline, payload: Str, max_timers: Size) {
+  if @is_in_use(key) { fail Refusal.exists }
+  if @timer_count(key.owner) >= max_timers { fail Refusal.quota }
+  if not @schedule.add(key, deadline, payload) { fail Refusal.exists }
   @reserve_id(key)
 }
 

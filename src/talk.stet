@@ -20,9 +20,12 @@ pub const options: listener.Options = listener.Options {
   limits: tasks.Limits { cpu: :per_slice(10s), memory: 16 << 20 },
 }
 
-pub fn handle_connection(edit connection: listener.Connection, tokens: config.Tokens) {
+// Who may sign in, and how many timers each of them may have.
+pub data Access { tokens: config.Tokens, max_timers: Size }
+
+pub fn handle_connection(edit connection: listener.Connection, access: Access) {
   {
-    session = sign_in(edit connection, tokens)
+    session = sign_in(edit connection, access)
     connection.idle_timeout = forever  // A client may only listen. TCP keepalive drops a dead one.
     converse(edit connection, session)
   } catch Goodbye(goodbye) {
@@ -31,17 +34,17 @@ pub fn handle_connection(edit connection: listener.Connection, tokens: config.To
 }
 
 // Answers the first line, and begins a session for the client that its token belongs to.
-fn sign_in(edit connection: listener.Connection, tokens: config.Tokens) -> Session {
+fn sign_in(edit connection: listener.Connection, access: Access) -> Session {
   connection.mark_idle()
   token =
     protocol.parse_hello(connection.read_line(protocol.max_line_size)) else fail Goodbye.syntax
-  name = match auth_throttle.verify_token_text(connection.socket, token, tokens) {
+  name = match auth_throttle.verify_token_text(connection.socket, token, access.tokens) {
     :valid(name) => name
     :invalid => fail Goodbye.denied
     :try_later => fail Goodbye.unavailable
   }
 
-  session = Sessions.begin(name)
+  session = Sessions.begin(name, access.max_timers)
   connection.send("OK\n")
   session
 }
@@ -91,8 +94,9 @@ fn respond(edit connection: listener.Connection, session: Session, request: Requ
   check_not_replaced(session)
   owner = session.owner
   match request {
-    :set(id, deadline, payload) =>
-      connection.send(execute(session, :set(Key { owner, id }, deadline, payload)))
+    :set(id, deadline, payload) => connection.send(
+      execute(session, :set(Key { owner, id }, deadline, payload, session.max_timers))
+    )
     :acknowledge(number) => connection.send(execute(session, :acknowledge(owner, number)))
     :cancel(id) => connection.send(execute(session, :cancel(Key { owner, id })))
     :list => send_pending(edit connection, owner)
