@@ -78,6 +78,16 @@ fn answer(state: State, query: Query) -> Page {
   }
 }
 
+pub type Reply = state_machine.Reply<Outcome, Refusal, Page>
+
+// Runs the commands in order, with no tick between them, and returns a reply for each.
+pub fn execute_all(commands: [Command]) -> List<Reply> {
+  state_machine.call_all(
+    Engine,
+    commands.map(command => state_machine.Call<Command, Query>.execute(command)),
+  )
+}
+
 // Returns the next page of an owner's pending timers. The first comes after the id "".
 pub fn pending_after(owner: Str, id: Str) -> List<Timer> {
   :pending(timers) =

@@ -372,3 +372,24 @@ test "a client's quota counts its pending and unacknowledged timers, and nobody 
     expect send("ann/2", "CANCEL b\nSET d {far}\n") == "OK\nOK\n"
   })
 }
+
+// ## Pipelining
+
+test "changes that are sent together share their waits for the disk" {
+  ending = each("\n", "\r\n")
+  with_server(() => {
+    sign_in("ann")
+    set_disk_fault(:slow(30ms))
+    sets = List.filled_by(300, i => "SET {i} {far}{ending}")
+    expect send("ann", sets.join("")) == "OK\n".repeat(300)
+  })
+}
+
+test "requests that are sent together are run and answered in order" {
+  with_server(() => {
+    sign_in("ann")
+    requests = "SET a {far}\nSET a {far}\nLIST\nCANCEL a\nSET b\nSET a {far} again\r\nSET c 40"
+    expect send("ann", requests) == "OK\nERR exists\nPENDING a {far}\nOK\nOK\nERR invalid\nOK\n"
+    expect send("ann", "00000000000\nLIST\n") == "OK\nPENDING a {far} again\nPENDING c {far}\nOK\n"
+  })
+}

@@ -5,11 +5,14 @@ import ./timer { Deadline, Id, Payload, Timer }
 // This leaves room for the verb, the deadline and the spaces.
 pub const max_line_size = timer.max_id_size + timer.max_payload_size + 64
 
-pub type Request =
+pub type Change =
   | set(id: Id, deadline: Deadline, payload: Payload)
   | cancel(id: Id)
-  | list
   | acknowledge(number: Int)
+
+pub type Request =
+  | change(Change)
+  | list
   | invalid  // It has a request's verb, but the rest is wrong.
 
 // Why the server is closing a connection.
@@ -23,18 +26,18 @@ pub fn parse_hello(line: [u8]) -> Text? { try (try line.utf8()).strip_prefix("HE
 // Returns none if the line doesn't begin with a request's verb.
 pub fn parse_request(line: [u8]) -> Request? {
   (verb, arguments) = line.cut(' ')
-  request = match verb {
+  change = match verb {
     "SET" => parse_set(arguments else [])
     "CANCEL" => parse_cancel(arguments else [])
-    "LIST" => if arguments is none { some(Request.list) } else { none }
     "ACK" => parse_acknowledge(arguments else [])
+    "LIST" => return if arguments is none { Request.list } else { Request.invalid }
     else => return none
   }
 
-  request else Request.invalid
+  if change is some(valid) { Request.change(valid) } else { Request.invalid }
 }
 
-fn parse_set(arguments: [u8]) -> Request? {
+fn parse_set(arguments: [u8]) -> Change? {
   (id, rest) = (try arguments.utf8()).cut(' ')
   (deadline, payload) = (try rest).cut(' ')
   :set(
@@ -44,9 +47,9 @@ fn parse_set(arguments: [u8]) -> Request? {
   )
 }
 
-fn parse_cancel(arguments: [u8]) -> Request? { :cancel(try Id.of(try arguments.utf8())) }
+fn parse_cancel(arguments: [u8]) -> Change? { :cancel(try Id.of(try arguments.utf8())) }
 
-fn parse_acknowledge(arguments: [u8]) -> Request? {
+fn parse_acknowledge(arguments: [u8]) -> Change? {
   :acknowledge(try Int.of(try arguments.parse_digits(10)))
 }
 

@@ -1,20 +1,20 @@
 expect parse_hello("HELLO secret") == "secret"
 expect parse_hello("HELLO") is none
 
-expect parse_request("SET tea 5  two  words ") == :set("tea", 5, " two  words ")
-expect parse_request("SET tea 0") == :set("tea", 0, "")
+expect parse_request("SET tea 5  two  words ") == :change(:set("tea", 5, " two  words "))
+expect parse_request("SET tea 0") == :change(:set("tea", 0, ""))
 expect parse_request("LIST") == :list
 expect parse_request("LIST all") == :invalid
-expect parse_request("ACK 7") == :acknowledge(7)
+expect parse_request("ACK 7") == :change(:acknowledge(7))
 expect parse_request("ACK -7") == :invalid
-expect parse_request("CANCEL tea") == :cancel("tea")
+expect parse_request("CANCEL tea") == :change(:cancel("tea"))
 expect parse_request("CANCEL tea egg") == :invalid
 expect parse_request("set tea 5") is none
 expect parse_request("") is none
 
 test "the largest SET fits in a line" {
   line = "SET {"i".repeat(64)} 253402300799999 {"p".repeat(4_096)}"
-  expect line.size <= max_line_size and parse_request(line) is some(:set(_, _, _))
+  expect line.size <= max_line_size and parse_request(line) is some(:change(_))
 }
 
 test "a SET with a bad part is invalid" {

@@ -1,16 +1,13 @@
 // Handles one connection: it signs the client in, and then answers its requests and sends its
 // batches.
-import error
 import net
 import tasks
 import server/auth_throttle
 import server/config
 import server/listener
-import server/state_machine
 import ./engine { Command, Engine }
-import ./protocol { Goodbye, Request }
+import ./protocol { Change, Goodbye, Request }
 import ./sessions { Session, Sessions }
-import ./state { Refusal }
 import ./timer { Key }
 
 pub const options: listener.Options = listener.Options {
@@ -92,15 +89,58 @@ fn send_batches(edit connection: listener.Connection, session: Session, after: I
 
 fn respond(edit connection: listener.Connection, session: Session, request: Request) {
   check_not_replaced(session)
-  owner = session.owner
   match request {
-    :set(id, deadline, payload) => connection.send(
-      execute(session, :set(Key { owner, id }, deadline, payload, session.max_timers))
-    )
-    :acknowledge(number) => connection.send(execute(session, :acknowledge(owner, number)))
-    :cancel(id) => connection.send(execute(session, :cancel(Key { owner, id })))
-    :list => send_pending(edit connection, owner)
+    :change(change) => run_changes(edit connection, session, first: change)
+    :list => send_pending(edit connection, session.owner)
     :invalid => connection.send("ERR invalid\n")
+  }
+}
+
+// Runs a change along with those that have already arrived behind it, so that they share one wait
+// for the disk.
+fn run_changes(edit connection: listener.Connection, session: Session, first: Change) {
+  var commands: List<Command> = [command_for(session, first)]
+  while commands.size < engine.page_size and take_buffered_change(edit connection) is some(change) {
+    commands.push(command_for(session, change))
+  }
+
+  replies = engine.execute_all(commands)
+
+  // A newer connection may have been sent a batch while this one's ACK of it was being saved, so
+  // that ACK mustn't be confirmed.
+  check_not_replaced(session)
+  connection.send(replies.map(reply => reply_line(reply)).join(""))
+}
+
+// Consumes the next line only if all of it has arrived and it's a valid change.
+fn take_buffered_change(edit connection: listener.Connection) -> Change? {
+  size = try connection.buffered().find('\n')
+  if size > protocol.max_line_size { return none }
+  line = connection.buffered()[..size]
+  :change(change) = try protocol.parse_request(line.strip_suffix("\r") else line) else return none
+  connection.skip(size + 1)
+  change
+}
+
+fn command_for(session: Session, change: Change) -> Command {
+  owner = session.owner
+  match change {
+    :set(id, deadline, payload) => :set(Key { owner, id }, deadline, payload, session.max_timers)
+    :cancel(id) => :cancel(Key { owner, id })
+    :acknowledge(number) => :acknowledge(owner, number)
+  }
+}
+
+fn reply_line(reply: engine.Reply) -> Text {
+  match reply {
+    :answered(_) => "OK\n"
+    :refused(reason) => "ERR {reason.name}\n"
+    :failed(failure) => if failure.had_no_effect() {
+      "ERR unavailable\n"
+    } else {
+      "ERR uncertain\n"
+    }
+    :looked_up(_) => panic("only commands were sent")
   }
 }
 
@@ -117,26 +157,8 @@ fn send_pending(edit connection: listener.Connection, owner: Str) {
   }
 }
 
-fn execute(session: Session, command: Command) -> Text {
-  _ = state_machine.execute(Engine, command) catch e {
-    return match e {
-      Refusal(reason) => "ERR {reason.name}\n"
-      error.Error(failure) => failure_reply(failure)
-    }
-  }
-
-  // A newer connection may have been sent a batch while this one's ACK of it was being saved, so
-  // that ACK mustn't be confirmed.
-  check_not_replaced(session)
-  "OK\n"
-}
-
 fn check_not_replaced(session: Session) {
   if Sessions.is_replaced(session) { fail Goodbye.replaced }
-}
-
-fn failure_reply(failure: error.Error) -> Text {
-  if failure.had_no_effect() { "ERR unavailable\n" } else { "ERR uncertain\n" }
 }
 
 // The listener calls this whenever a connection ends, unless handle_connection returned normally.
