@@ -393,3 +393,64 @@ test "requests that are sent together are run and answered in order" {
     expect send("ann", "00000000000\nLIST\n") == "OK\nPENDING a {far} again\nPENDING c {far}\nOK\n"
   })
 }
+
+// ## Failures
+// Each of these runs many times, with a different fault inside `simulate`: a crash, a power loss, a
+// full disk, a failed sync or a jump of the clock, at each write and sync in turn.
+
+// Lets the server recover and fire whatever is due, and returns what a new connection is then sent.
+fn batches_after_recovery() -> Text {
+  wait(5s)
+  heard = send("ann/recovered", hello("ann"))
+  heard.strip_prefix("OK\n") else panic("the client couldn't sign in: {heard}")
+}
+
+test "whatever fails, a confirmed SET fires and a confirmed CANCEL doesn't" {
+  with_server(() => {
+    sign_in("ann")
+    expect send("ann", "SET egg {far}\n") == "OK\n"
+    heard = simulate(() => send("ann", "SET tea {far}\nCANCEL egg\n")).lines()
+
+    move_clock(Duration.from_ms(far - now()))
+    batches = batches_after_recovery()
+    tea = "FIRED tea {far}\n"
+    egg = "FIRED egg {far}\n"
+    expect ["", "BATCH 1 1\n{tea}", "BATCH 1 1\n{egg}", "BATCH 1 2\n{egg}{tea}"].has(batches)
+    if heard.get(0) == "OK" { expect batches.contains(tea) }
+    if heard.get(0) == "ERR unavailable" { expect not batches.contains(tea) }
+    if heard.get(1) == "OK" { expect not batches.contains(egg) }
+    if heard.get(1) == "ERR unavailable" { expect batches.contains(egg) }
+  })
+}
+
+test "whatever fails as it fires, a batch that was sent comes again with the same number and timers" {
+  with_server(() => {
+    sign_in("ann")
+    at = now() + 2_000
+    expect send("ann", "SET tea {at}\nSET egg {at + 1_000}\n") == "OK\nOK\n"
+    heard = simulate(() => next_push("ann") + next_push("ann"))
+
+    move_clock(Duration.from_ms(far - now()))
+    batches = batches_after_recovery()
+    tea = "FIRED tea {at}\n"
+    egg = "FIRED egg {at + 1_000}\n"
+    expect ["BATCH 1 1\n{tea}BATCH 2 1\n{egg}", "BATCH 1 2\n{tea}{egg}"].has(batches)
+    expect batches.starts_with(heard.cut_text("BYE").0)
+  })
+}
+
+test "whatever fails, even in a shutdown, a batch whose ACK was confirmed is never sent again" {
+  with_server(() => {
+    sign_in("ann")
+    first = fire("ann", "tea", 1)
+    second = fire("ann", "egg", 2)
+    reply = simulate(() => {
+      heard = send("ann", "ACK 1\n")
+      restart(:shutdown)
+      heard
+    })
+
+    batches = batches_after_recovery()
+    expect batches == second or (batches == first + second and reply != "OK\n")
+  })
+}
