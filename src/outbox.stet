@@ -21,12 +21,14 @@ pub fn Outbox.add(edit self, take timers: List<Timer>) {
 // Returns the batch, unless it was removed before or never made.
 pub fn Outbox.remove(edit self, number: Int) -> Batch? { @batches.remove(number) }
 
-// Returns up to `limit` of the batches that come after the number `after`, oldest first.
+// Returns the batches that come after the number `after`, oldest first. It stops once they hold
+// `limit` timers, but never splits a batch.
 pub fn Outbox.page(self, after: Int, limit: Size) -> List<Batch> {
-  var page = List<Batch>()
+  var page = List<Batch>(), timer_count = 0
   for entry in @batches.iter().greater_than(after) {
-    if page.size == limit { break }
+    if timer_count >= limit { break }
     page.push(entry.value)
+    timer_count += entry.value.timers.value.size
   }
 
   page

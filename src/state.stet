@@ -67,7 +67,7 @@ pub fn State.acknowledge(edit self, owner: Str, number: Int) {
   for timer in batch.timers.value { @release_id(timer.key) }
 }
 
-// Returns up to `limit` of an owner's unacknowledged batches that come after the number `after`.
+// Returns a page of an owner's unacknowledged batches that come after the number `after`.
 pub fn State.batches_after(self, owner: Str, after: Int, limit: Size) -> List<Batch> {
   outbox = @outboxes.get(owner) else return []
   outbox.page(after, limit)

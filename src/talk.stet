@@ -6,6 +6,7 @@ import server/auth_throttle
 import server/config
 import server/listener
 import ./engine { Command, Engine }
+import ./outbox { Batch }
 import ./protocol { Change, Goodbye, Request }
 import ./sessions { Session, Sessions }
 import ./timer { Key }
@@ -46,49 +47,58 @@ fn sign_in(edit connection: listener.Connection, access: Access) -> Session {
   session
 }
 
+// Takes turns to send a page of batches and to answer requests, so that neither holds up the other.
 fn converse(edit connection: listener.Connection, session: Session) {
   news = engine.news_for(session.owner)
   var last_sent = 0  // so a new connection begins with all the unacknowledged batches
   loop {
-    // The watch begins first, so that it notices a batch that's made while others are being sent.
+    // The watch begins first, so that it notices a batch that's made just after the look-up.
     news.watch(watch => {
-      last_sent = send_batches(edit connection, session, after: last_sent)
-      while not watch.was_woken() {
-        // A shutdown doesn't wait for a connection that is between requests.
-        connection.mark_idle()
-        line =
-          connection.read_line_or(protocol.max_line_size, news, () => watch.was_woken()) else break
+      batches = engine.batches_after(session.owner, last_sent) catch _ { fail Goodbye.unavailable }
+      check_not_replaced(session)
+      for batch in batches {
+        send_batch(edit connection, session, batch)
+        last_sent = batch.number
+      }
 
-        // The client may be speaking another protocol, so its later lines mustn't run as requests.
-        request = protocol.parse_request(line) else fail Goodbye.syntax
-        respond(edit connection, session, request)
+      if batches.is_empty() {
+        answer_until_woken(edit connection, session, news, watch)
+      } else if connection.wait_for_input_or(news, 0s, () => false) is :input {
+        respond(edit connection, session, connection.read_line(protocol.max_line_size))
       }
     })
   }
 }
 
-// Sends the unacknowledged batches that follow the number `after`, and returns the last number.
-fn send_batches(edit connection: listener.Connection, session: Session, after: Int) -> Int {
-  var last_sent = after
-  loop {
-    page = engine.batches_after(session.owner, last_sent) catch _ { fail Goodbye.unavailable }
-    check_not_replaced(session)
-    for batch in page {
-      connection.send(protocol.batch_line(batch))
-      for timers in batch.timers.value.chunks(engine.page_size) {
-        check_not_replaced(session)  // A slow client can take long enough over a page for that.
-        connection.send(timers.map(timer => protocol.fired_line(timer)).join(""))
-      }
+fn send_batch(edit connection: listener.Connection, session: Session, batch: Batch) {
+  connection.send(protocol.batch_line(batch))
+  for timers in batch.timers.value.chunks(engine.page_size) {
+    check_not_replaced(session)  // A slow client can take a long time over one batch.
+    connection.send(timers.map(timer => protocol.fired_line(timer)).join(""))
+  }
 
-      last_sent = batch.number
-    }
+  connection.mark_idle()
+}
 
-    if page.size < engine.page_size { return last_sent }
+fn answer_until_woken(
+  edit connection: listener.Connection,
+  session: Session,
+  news: tasks.Notify,
+  watch: tasks.Watch,
+) {
+  while not watch.was_woken() {
+    connection.mark_idle()  // A shutdown doesn't wait for a connection that is between requests.
+    line =
+      connection.read_line_or(protocol.max_line_size, news, () => watch.was_woken()) else return
+    respond(edit connection, session, line)
   }
 }
 
-fn respond(edit connection: listener.Connection, session: Session, request: Request) {
+fn respond(edit connection: listener.Connection, session: Session, line: [u8]) {
   check_not_replaced(session)
+
+  // The client may be speaking another protocol, so its later lines mustn't run as requests.
+  request = protocol.parse_request(line) else fail Goodbye.syntax
   match request {
     :change(change) => run_changes(edit connection, session, first: change)
     :list => send_pending(edit connection, session.owner)
