@@ -54,9 +54,22 @@ pub fn State.cancel(edit self, key: Key) {
 
 // Fires the timers that are due at `now`, as one batch for each owner. Returns those owners.
 pub fn State.tick(edit self, now: Int) -> List<Text> {
-  due = @schedule.take_due(now).group_by(timer => timer.key.owner)
-  for owner, timers in due { @outboxes.get_or_insert(owner, Outbox()).add(timers) }
-  due.keys()
+  due = group_by_owner(@schedule.take_due(now))
+  owners = due.keys()
+  for owner, timers in take due { @outboxes.get_or_insert(owner, Outbox()).add(timers) }
+  owners
+}
+
+// The timers are moved, where `group_by` would copy them. After an outage they may all be due at
+// once, and there may be no room for a copy.
+fn group_by_owner(take timers: List<Timer>) -> Map<Text, List<Timer>> {
+  var groups = Map<Text, List<Timer>>()
+  for timer in take timers {
+    edit group = groups.get_or_insert(timer.key.owner, [])
+    group.push(timer)
+  }
+
+  groups
 }
 
 // Acknowledging a batch again does nothing, so a client can repeat an ACK whose reply was lost.
