@@ -1,6 +1,6 @@
 // The pending timers of all clients, and the heap that says which falls due next.
 import sorted { SortedMap }
-import ./timer { Deadline, Key, Timer }
+import ./timer { Deadline, Key, Timer, is_in_firing_order, may_precede }
 
 // A timer's place in the heap.
 data Entry { deadline: Deadline, serial: Int, key: Key }
@@ -26,11 +26,33 @@ pub type Schedule {
   heap: Heap<Entry> = Heap(),
   next_serial: Int = 0,
 }
+  claim @pending.is_valid()
+  claim is_heap(@heap.items(), is_sooner)
+  claim every key: Key {
+    if @pending.get(key) is some(timer) {
+      timer.key == key and timer.serial < @next_serial and @heap.items().has(entry_of(timer))
+    }
+  }
 
 pub fn Schedule.new() -> Schedule { Schedule {} }
 
 // Returns false if a pending timer already has that key.
 pub fn Schedule.add(edit self, key: Key, deadline: Deadline, payload: Str) -> Bool {
+  claim result == not (old @pending).has(key)
+  claim every other: Key {
+    if other != key or not result { @pending.get(other) == (old @pending).get(other) }
+  }
+
+  claim if result {
+    @pending.get(key) is some(timer)
+      and timer.deadline == deadline
+      and timer.payload == payload
+      // It goes after every timer that was set before it.
+      and every other: Key {
+        if (old @pending).get(other) is some(earlier) { earlier.serial < timer.serial }
+      }
+  }
+
   if @pending.has(key) { return false }
   @restore(Timer { key, deadline, serial: @next_serial, payload })
   true
@@ -45,6 +67,11 @@ pub fn Schedule.restore(edit self, timer: Timer) {
 
 // Returns false if no pending timer has that key.
 pub fn Schedule.remove(edit self, key: Key) -> Bool {
+  claim result == (old @pending).has(key) and not @pending.has(key)
+  claim every other: Key {
+    other == key or @pending.get(other) == (old @pending).get(other)
+  }
+
   if @pending.remove(key) is none { return false }
 
   // Without this, a client that keeps setting and cancelling distant timers would fill the memory.
@@ -53,19 +80,83 @@ pub fn Schedule.remove(edit self, key: Key) -> Bool {
 }
 
 // Returns the deadline of the heap's first entry, before which nothing is due.
-pub fn Schedule.first_deadline(self) -> Deadline? { @heap.peek()?.deadline }
+pub fn Schedule.first_deadline(self) -> Deadline? {
+  // **The heap.** Its first entry is never later than any pending deadline.
+  claim every key: Key {
+    if @pending.get(key) is some(timer) { result is some(first) and first <= timer.deadline }
+  }
+
+  proof heap_root_is_minimum(@heap.items(), is_sooner)
+  @heap.peek()?.deadline
+}
 
 // Removes the timers that are due at `now`, and returns them in the order in which they fire.
 pub fn Schedule.take_due(edit self, now: Int) -> List<Timer> {
-  var due = List<Timer>()
-  while @heap.peek() is some(first) and first.deadline <= now {
-    entry = @heap.pop(is_sooner) else panic("the heap has a first entry")
-    if is_live(entry, @pending) {
-      due.push(@pending.remove(entry.key) else panic("a live entry has a timer"))
+  claim every timer in result {
+    timer.deadline <= now and (old @pending).get(timer.key) == timer
+  }
+
+  claim every key: Key {
+    if (old @pending).get(key) is some(timer) and timer.deadline <= now {
+      result.has(timer) and not @pending.has(key)
+    } else {
+      @pending.get(key) == (old @pending).get(key)
     }
   }
 
+  claim every i in 0..result.size {
+    every j in 0..i { result[j].key != result[i].key }
+  }
+
+  claim is_in_firing_order(result)
+
+  var due = List<Timer>()
+  while @first_deadline() is some(first) and first <= now {
+    invariant every timer in due {
+      timer.deadline <= now
+        and (old @pending).get(timer.key) == timer
+        and not @pending.has(timer.key)
+    }
+
+    invariant every key: Key {
+      @pending.get(key) == (old @pending).get(key)
+        or (not @pending.has(key) and (old @pending).get(key) is some(timer) and due.has(timer))
+    }
+
+    invariant every i in 0..due.size {
+      every j in 0..i { due[j].key != due[i].key }
+    }
+
+    invariant is_in_firing_order(due)
+    invariant every timer in due { @is_first(timer) }
+
+    if @pop() is some(timer) { due.push(timer) }
+  }
+
   due
+}
+
+spec fn Schedule.is_first(self, timer: Timer) -> Bool {
+  every key: Key {
+    if @pending.get(key) is some(other) { may_precede(timer, other) }
+  }
+}
+
+// Removes the heap's first entry, and returns its timer if that's still pending.
+fn Schedule.pop(edit self) -> Timer? {
+  claim if result is some(timer) {
+    (old @pending).get(timer.key) == timer
+      and not @pending.has(timer.key)
+      and (old self).first_deadline() == timer.deadline
+      and (old self).is_first(timer)
+  }
+
+  claim every key: Key {
+    result?.key == key or @pending.get(key) == (old @pending).get(key)
+  }
+
+  entry = try @heap.pop(is_sooner)
+  if is_live(entry, @pending) { @pending.remove(entry.key) } else { none }
 }
 
 // Returns up to `limit` of an owner's timers whose ids come after `after`, in order of id.

@@ -25,3 +25,14 @@ pub data Timer {
 }
 
 pub Timer is Bytes
+
+// Timers fire by deadline, and then in the order in which they were set.
+pub spec fn may_precede(a: Timer, b: Timer) -> Bool {
+  a.deadline < b.deadline or (a.deadline == b.deadline and a.serial <= b.serial)
+}
+
+pub spec fn is_in_firing_order(timers: [Timer]) -> Bool {
+  every i in 0..timers.size {
+    every j in 0..i { may_precede(timers[j], timers[i]) }
+  }
+}
