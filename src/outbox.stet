@@ -10,10 +10,20 @@ pub type Outbox {
   pub readonly batches: SortedMap<Int, Batch> = SortedMap.new(),
   pub readonly last_number: Int = 0,
 }
+  claim @batches.is_valid()
+  claim every number: Int {
+    if @batches.get(number) is some(batch) { batch.number == number and number <= @last_number }
+  }
 
 pub fn Outbox.new() -> Outbox { Outbox {} }
 
 pub fn Outbox.add(edit self, take timers: List<Timer>) {
+  claim @last_number == old @last_number + 1
+  claim @batches.get(@last_number) is some(batch) and batch.timers.value == old timers
+  claim every other: Int {
+    other == @last_number or @batches.get(other) == (old @batches).get(other)
+  }
+
   @last_number += 1
   _ = @batches.put(@last_number, Batch { number: @last_number, timers: Frozen.of(timers) })
 }
@@ -43,6 +53,7 @@ pub fn Outbox.restore_last_number(edit self, number: Int) {
 // Adds a timer to the end of a batch.
 pub fn Outbox.restore_timer(edit self, number: Int, timer: Timer) {
   @restore_last_number(number)
-  edit batch = @batches.get_or_insert(number, Batch { number, timers: Frozen.of(List<Timer>()) })
+  var batch = @batches.remove(number) else Batch { number, timers: Frozen.of(List<Timer>()) }
   batch.timers.edit_value(timers => timers.push(timer))
+  _ = @batches.put(number, batch)
 }

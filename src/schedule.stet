@@ -1,6 +1,6 @@
 // The pending timers of all clients, and the heap that says which falls due next.
 import sorted { SortedMap }
-import ./timer { Deadline, Key, Timer, is_in_firing_order, may_precede }
+import ./timer { Deadline, Key, Timer, has_no_repeats, is_in_firing_order, may_precede }
 
 // A timer's place in the heap.
 data Entry { deadline: Deadline, serial: Int, key: Key }
@@ -104,11 +104,7 @@ pub fn Schedule.take_due(edit self, now: Int) -> List<Timer> {
     }
   }
 
-  claim every i in 0..result.size {
-    every j in 0..i { result[j].key != result[i].key }
-  }
-
-  claim is_in_firing_order(result)
+  claim is_in_firing_order(result) and has_no_repeats(result)
 
   var due = List<Timer>()
   while @first_deadline() is some(first) and first <= now {
@@ -123,11 +119,7 @@ pub fn Schedule.take_due(edit self, now: Int) -> List<Timer> {
         or (not @pending.has(key) and (old @pending).get(key) is some(timer) and due.has(timer))
     }
 
-    invariant every i in 0..due.size {
-      every j in 0..i { due[j].key != due[i].key }
-    }
-
-    invariant is_in_firing_order(due)
+    invariant is_in_firing_order(due) and has_no_repeats(due)
     invariant every timer in due { @is_first(timer) }
 
     if @pop() is some(timer) { due.push(timer) }

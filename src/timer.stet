@@ -36,3 +36,9 @@ pub spec fn is_in_firing_order(timers: [Timer]) -> Bool {
     every j in 0..i { may_precede(timers[j], timers[i]) }
   }
 }
+
+pub spec fn has_no_repeats(timers: [Timer]) -> Bool {
+  every i in 0..timers.size {
+    every j in 0..i { timers[j].key != timers[i].key }
+  }
+}
