@@ -55,6 +55,13 @@ fn no_key(_query: Query) -> Text? { none }
 
 // This keeps a server with nothing due from writing to its disk on every tick.
 fn refuse_idle_tick(state: State, command: Command) {
+  // It never holds back a timer that's due.
+  claim if fails {
+    command is :tick(time) and every key: Key {
+      if state.schedule.pending.get(key) is some(timer) { timer.deadline > time }
+    }
+  }
+
   :tick(now) = command else return
   deadline = state.schedule.first_deadline() else fail Refusal.nothing_due
   if deadline > now { fail Refusal.nothing_due }

@@ -34,8 +34,16 @@ pub fn Outbox.remove(edit self, number: Int) -> Batch? { @batches.remove(number)
 // Returns the batches that come after the number `after`, oldest first. It stops once they hold
 // `limit` timers, but never splits a batch.
 pub fn Outbox.page(self, after: Int, limit: Size) -> List<Batch> {
+  claim every batch in result { batch.number > after and @batches.get(batch.number) == batch }
+
   var page = List<Batch>(), timer_count = 0
   for entry in @batches.iter().greater_than(after) {
+    invariant every later in _rest.entries() {
+      later.key > after and @batches.get(later.key) == later.value
+    }
+
+    invariant every batch in page { batch.number > after and @batches.get(batch.number) == batch }
+
     if timer_count >= limit { break }
     page.push(entry.value)
     timer_count += entry.value.timers.value.size

@@ -153,6 +153,8 @@ fn Schedule.pop(edit self) -> Timer? {
 
 // Returns up to `limit` of an owner's timers whose ids come after `after`, in order of id.
 pub fn Schedule.page(self, owner: Str, after: Str, limit: Size) -> List<Timer> {
+  claim every timer in result { timer.key.owner == owner }
+
   var timers = List<Timer>()
   for entry in @pending.iter().greater_than(Key { owner, id: after }) {
     if entry.value.key.owner != owner or timers.size == limit { break }

@@ -234,6 +234,11 @@ pub fn State.acknowledge(edit self, owner: Str, number: Int) {
 
 // Returns a page of an owner's unacknowledged batches that come after the number `after`.
 pub fn State.batches_after(self, owner: Str, after: Int, limit: Size) -> List<Batch> {
+  // No batch is handed out for sending once it has been acknowledged, or for another owner.
+  claim every batch in result {
+    batch.number > after and @batch(owner, batch.number) == batch
+  }
+
   outbox = @outboxes.get(owner) else return []
   outbox.page(after, limit)
 }
