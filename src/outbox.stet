@@ -42,8 +42,6 @@ pub fn Outbox.page(self, after: Int, limit: Size) -> List<Batch> {
       later.key > after and @batches.get(later.key) == later.value
     }
 
-    invariant every batch in page { batch.number > after and @batches.get(batch.number) == batch }
-
     if timer_count >= limit { break }
     page.push(entry.value)
     timer_count += entry.value.timers.value.size

@@ -28,6 +28,7 @@ pub type Schedule {
 }
   claim @pending.is_valid()
   claim is_heap(@heap.items(), is_sooner)
+  // Every pending timer is in the heap.
   claim every key: Key {
     if @pending.get(key) is some(timer) {
       timer.key == key and timer.serial < @next_serial and @heap.items().has(entry_of(timer))
@@ -86,7 +87,6 @@ pub fn Schedule.first_deadline(self) -> Deadline? {
     if @pending.get(key) is some(timer) { result is some(first) and first <= timer.deadline }
   }
 
-  proof heap_root_is_minimum(@heap.items(), is_sooner)
   @heap.peek()?.deadline
 }
 
@@ -119,6 +119,7 @@ pub fn Schedule.take_due(edit self, now: Int) -> List<Timer> {
         or (not @pending.has(key) and (old @pending).get(key) is some(timer) and due.has(timer))
     }
 
+    // What has been taken comes before all that remains, which is why `due` is in order.
     invariant is_in_firing_order(due) and has_no_repeats(due)
     invariant every timer in due { @is_first(timer) }
 
@@ -128,6 +129,7 @@ pub fn Schedule.take_due(edit self, now: Int) -> List<Timer> {
   due
 }
 
+// No pending timer has to fire before this one.
 spec fn Schedule.is_first(self, timer: Timer) -> Bool {
   every key: Key {
     if @pending.get(key) is some(other) { may_precede(timer, other) }

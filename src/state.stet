@@ -162,7 +162,6 @@ fn State.add_batches(edit self, take groups: Map<Text, List<Timer>>) {
       owners[..at].has(name) or groups.get(name) == (old groups).get(name)
     }
 
-    invariant identical(@schedule, old @schedule)
     invariant every name: Text {
       if (old groups).get(name) is some(group) and owners[..at].has(name) {
         @has_one_more_batch(old self, name)
