@@ -3,6 +3,8 @@
 ## Open questions about the spec
 - **Who is a timer's owner?** The spec doesn't say how a client is known again after a drop. Here each client has a token, which the operator hands out, since otherwise anyone could acknowledge another's batch and so lose its timers.
 - **Who chooses a timer's id?** Here the client does, so that it can repeat a SET whose reply was lost without getting two timers.
+- **What does "exactly once" mean when an ACK is lost?** The server can't tell that from a lost batch, so it sends the batch again, with the same number and timers. The client has to skip a number that it has acted on.
+- **May a client have several connections?** Here its newest replaces the others, so that two don't act on one batch. Workers that run side by side each need a token.
 
 ## Rules that must always hold
 1. **No timer wakes me twice.** It goes into one batch only, and once my acknowledgement is confirmed, that batch is never sent again.
@@ -12,3 +14,13 @@
 5. **My batches are in deadline order,** and timers with equal deadlines are in the order in which I set them.
 6. **No timer is stuck behind a later one.** The heap's first entry is never later than any pending deadline.
 7. **Nobody else can see, cancel or acknowledge my timers.**
+
+## Other rules
+- Each client's batches are numbered from 1. An ACK covers just that batch, and later batches don't wait for it.
+- Timers fire whether or not their owner is connected, so a client that was away gets one batch for each tick in which it had any due.
+- A batch isn't sent twice on one connection, and an unacknowledged one is kept for ever.
+- A timer whose deadline has passed can still be cancelled until a tick fires it.
+- Deadlines go by the server's clock at the tick. Setting it back delays pending timers, but doesn't recall a batch. Setting it forward fires them.
+- While the disk is full, nothing fires and nothing can be acknowledged. When memory is short, only SET is refused.
+- A long LIST isn't taken at one instant, so a timer that fires meanwhile may or may not be in it.
+- Timers belong to the name in TOKENS, so a client keeps them when its token changes, or while it has none.
