@@ -20,6 +20,7 @@
 - Timers fire whether or not their owner is connected, so a client that was away gets one batch for each tick in which it had any due.
 - A batch isn't sent twice on one connection, and an unacknowledged one is kept for ever.
 - A timer whose deadline has passed can still be cancelled until a tick fires it.
+- `--tick` is the pause between one tick's end and the next, so a timer can be later than that by the time that ticks take to save.
 - Deadlines go by the server's clock at the tick. Setting it back delays pending timers, but doesn't recall a batch. Setting it forward fires them.
 - While the disk is full, nothing fires and nothing can be acknowledged. When memory is short, only SET is refused.
 - A long LIST isn't taken at one instant, so a timer that fires meanwhile may or may not be in it.

@@ -95,6 +95,15 @@ pub fn execute_all(commands: [Command]) -> List<Reply> {
   )
 }
 
+// Fires the timers that are due at `now`, or fails with a Refusal if none is.
+pub fn tick(now: Int) {
+  claim before state_machine.execute<State, Command, Query, Outcome>(_, command) {
+    command == :tick(now)
+  }
+
+  _ = state_machine.execute(Engine, :tick(now))
+}
+
 // Returns the next page of an owner's pending timers. The first comes after the id "".
 pub fn pending_after(owner: Str, id: Str) -> List<Timer> {
   :pending(timers) =

@@ -25,6 +25,35 @@ fn next_line(edit received: List<u8>) -> Text? {
   (try test_peers.read_line(edit received)).utf8_lossy()
 }
 
+// There's a deadline in every millisecond of two ticks, so some are just before a tick and some are
+// just after one.
+test "no timer arrives before its deadline, or more than a tick after it" {
+  first = Clock.now().ms() + 2_000
+  sets = List.filled_by(200, i => "SET {i} {first + i}\n").join("")
+
+  var delays = List<Int>()
+  _ = with_peers(
+    3s,
+    [],
+    [Client { name: "ann", steps: [dial(500), test_peers.send(0, hello + sets)] }],
+    (_, received) => {
+      while next_line(edit received) is some(line) {
+        if line.words().list() is ["FIRED", _, deadline] {
+          delays.push(Clock.now().ms() - (deadline.to_int() else panic("a bad line: {line}")))
+        }
+      }
+
+      []
+    },
+    () => main.main(),
+  )
+
+  expect delays.size == 200
+
+  // Besides the 100 ms between ticks, there's the time to save two of them and to send the batch.
+  expect delays.all(delay => 0 <= delay <= 100 + 5)
+}
+
 test "a client that's slow to read a stream of batches can still cancel a timer in time" {
   start = Clock.now().ms()
   payload = "p".repeat(4_000)

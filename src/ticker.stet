@@ -1,8 +1,7 @@
 // Fires the timers that have fallen due, once in each period.
 import error
 import tasks
-import server/state_machine
-import ./engine { Engine }
+import ./engine
 import ./state { Refusal }
 
 // Runs until it's canceled. If a tick can't be saved, its timers stay pending for the next.
@@ -22,7 +21,11 @@ pub fn run(period: Duration) {
 }
 
 fn tick() -> error.Error? {
-  _ = state_machine.execute(Engine, :tick(Clock.now().ms())) catch e {
+  // A tick goes by the time that the clock has just given, so it's neither early nor behind.
+  claim before engine.tick(time) { last Clock.now returned now and time == now.ms() }
+  claim engine.tick called
+
+  engine.tick(Clock.now().ms()) catch e {
     return match e {
       Refusal(_) => none
       error.Error(failure) => some(failure)
