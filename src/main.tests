@@ -2,7 +2,7 @@
 // a race can be repeated.
 import server/scenarios {
   checkpoint, close, kill, move_clock, power_loss, send_sigterm, set_disk_fault, start, wait,
-  write_bytes,
+  write_bytes, write_bytes_until,
 }
 
 with scenarios
@@ -110,6 +110,31 @@ test "a timer that can't be saved isn't set" {
     set_disk_fault(:ok)
     wait(5s)
     expect send("ann", "SET tea {far}\n") == "OK\n"
+  })
+}
+
+test "a client isn't told that nothing was done when a change may have been saved" {
+  with_server(() => {
+    sign_in("ann")
+    set_disk_fault(:error)
+    expect write_bytes("ann", "SET tea {far}\n", 1m).bytes() == "ERR uncertain\n"
+
+    // The server saves it after all, once the disk works again.
+    set_disk_fault(:ok)
+    wait(5s)
+    expect send("ann", "SET tea {far}\n") == "ERR exists\n"
+  })
+}
+
+test "while a change can't be saved, nobody is shown timers or batches that it might affect" {
+  with_server(() => {
+    sign_in("ann")
+    set_disk_fault(:error)
+    heard = write_bytes("ann", "SET tea 1\nLIST\n", 1m).bytes()
+    expect heard == "ERR uncertain\nERR unavailable\n"
+
+    reply = write_bytes_until("ann/2", hello("ann"), 1m, reply => reply.is_closed())
+    expect reply.bytes() == "OK\nBYE unavailable\n"
   })
 }
 

@@ -142,6 +142,16 @@ fn command_for(session: Session, change: Change) -> Command {
 }
 
 fn reply_line(reply: engine.Reply) -> Text {
+  // A client is told that a change was done, or that it wasn't, only when that's known.
+  claim (result == "OK\n") == (reply is :answered(_))
+  claim if reply is :failed(failure) and failure.effect is :outcome_unknown {
+    result == "ERR uncertain\n"
+  }
+
+  claim if reply is :failed(failure) and failure.effect is :not_applied {
+    result == "ERR unavailable\n"
+  }
+
   match reply {
     :answered(_) => "OK\n"
     :refused(reason) => "ERR {reason.name}\n"
