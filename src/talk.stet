@@ -109,6 +109,11 @@ fn respond(edit connection: listener.Connection, session: Session, line: [u8]) {
 // Runs a change along with those that have already arrived behind it, so that they share one wait
 // for the disk.
 fn run_changes(edit connection: listener.Connection, session: Session, first: Change) {
+  // A change is only confirmed to a connection that was still the newest once it had been saved.
+  claim before listener.Connection.send(_, _) {
+    after engine.execute_all(_) returned _ { Sessions.is_replaced(session) returned false }
+  }
+
   var commands: List<Command> = [command_for(session, first)]
   while commands.size < engine.page_size and take_buffered_change(edit connection) is some(change) {
     commands.push(command_for(session, change))

@@ -88,6 +88,55 @@ test "a client that's slow to read a stream of batches can still cancel a timer 
   expect ok_count == 503
 }
 
+// ## A connection that's replaced while it's stuck in a batch
+
+// Returns the lines that are sent to a client's old and new connections. The old one stops reading
+// before its `count` large timers fire, sends `request`, and only reads on once it has been
+// replaced. The new one then lists its timers.
+fn replace_stuck_connection(count: Int, request: Str) -> (List<Text>, List<Text>) {
+  deadline = Clock.now().ms() + 2_000
+  sets = List.filled_by(count, i => "SET {i} {deadline} {"p".repeat(1_000)}\n").join("")
+  stuck = [
+    dial(500),
+    test_peers.send(0, "{hello}{sets}SET egg 4000000000000\n"),
+    Step { after_ms: 1_000, action: :limit_reads(limit: 0, every: 100) },
+    test_peers.send(1_000, request),
+    Step { after_ms: 1_000, action: :limit_reads(limit: 1_000_000, every: 1) },
+  ]
+  fresh = [dial(3_000), test_peers.send(0, hello), test_peers.send(2_000, "LIST\n")]
+
+  var old_lines = List<Text>(), new_lines = List<Text>()
+  outcome = with_peers(
+    6s,
+    [],
+    [Client { name: "old", steps: stuck }, Client { name: "new", steps: fresh }],
+    (event, received) => {
+      edit lines = if event.peer == "old" { old_lines } else { new_lines }
+      while next_line(edit received) is some(line) { lines.push(line) }
+      []
+    },
+    () => main.main(),
+  )
+
+  expect outcome.unfinished_steps.is_empty()
+  (old_lines, new_lines)
+}
+
+fn fired_count(lines: [Text]) -> Int { lines.count(line => line.starts_with("FIRED ")) }
+
+test "a replaced connection isn't sent the rest of its batch, so only the new one can act on it" {
+  count = engine.page_size + 1
+  (old_lines, new_lines) = replace_stuck_connection(count, "")
+  expect fired_count(old_lines) == engine.page_size and old_lines.last() == "BYE replaced"
+  expect fired_count(new_lines) == count
+}
+
+test "a request that was waiting on a replaced connection isn't run" {
+  (old_lines, new_lines) = replace_stuck_connection(engine.page_size, "CANCEL egg\n")
+  expect fired_count(old_lines) == engine.page_size and old_lines.last() == "BYE replaced"
+  expect new_lines.has("PENDING egg 4000000000000")
+}
+
 // ## A client that keeps dropping its connection
 
 // All that the client has been told, over all of its connections.
