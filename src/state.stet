@@ -1,6 +1,7 @@
 // All that survives a restart, and the rules for changing it. Nothing here waits or reads a clock.
 import bytes { Bytes }
 import server/state_machine
+import ./ids { Ids }
 import ./outbox { Batch, Outbox }
 import ./schedule { Schedule }
 import ./timer { Deadline, Key, Timer, has_no_repeats, is_in_firing_order }
@@ -18,7 +19,7 @@ pub type State {
 
   // Each client's ids, from when they're set until they're cancelled or acknowledged. One that has
   // fired stays in use, or a SET that's repeated after a lost reply could wake its client twice.
-  ids_in_use: Map<Text, Set<Text>> = Map(),
+  ids_in_use: Ids = Ids(),
 }
   // **Never twice.** No batch changes, none comes back after it's gone, and no number is reused.
   claim every method except [restore] {
@@ -53,25 +54,11 @@ spec fn State.has_one_more_batch(self, before: State, owner: Str) -> Bool {
 
 pub fn State.new() -> State { State {} }
 
-fn State.is_in_use(self, key: Key) -> Bool {
-  @ids_in_use.get(key.owner) is some(ids) and ids.has(key.id)
-}
-
-fn State.timer_count(self, owner: Str) -> Size { @ids_in_use.get(owner)?.size else 0 }
-
-fn State.reserve_id(edit self, key: Key) {
-  _ = @ids_in_use.get_or_insert(key.owner, Set()).add(key.id)
-}
-
-fn State.release_id(edit self, key: Key) {
-  if edit @ids_in_use.get(key.owner) is some(ids) { ids.swap_remove(key.id) }
-}
-
 pub fn State.set(edit self, key: Key, deadline: Deadline, payload: Str, max_timers: Size) {
   claim succeeds
-    == (not (old self).is_in_use(key)
+    == (not (old @ids_in_use).has(key)
       and (old self).pending(key) is none
-      and (old self).timer_count(key.owner) < max_timers)
+      and (old @ids_in_use).count(key.owner) < max_timers)
   claim if succeeds {
     @pending(key) is some(timer)
       and timer.deadline == deadline
@@ -88,10 +75,10 @@ pub fn State.set(edit self, key: Key, deadline: Deadline, payload: Str, max_time
 
   claim identical(@outboxes, old @outboxes)
 
-  if @is_in_use(key) { fail Refusal.exists }
-  if @timer_count(key.owner) >= max_timers { fail Refusal.quota }
+  if @ids_in_use.has(key) { fail Refusal.exists }
+  if @ids_in_use.count(key.owner) >= max_timers { fail Refusal.quota }
   if not @schedule.add(key, deadline, payload) { fail Refusal.exists }
-  @reserve_id(key)
+  _ = @ids_in_use.add(key)
 }
 
 pub fn State.cancel(edit self, key: Key) {
@@ -101,10 +88,10 @@ pub fn State.cancel(edit self, key: Key) {
   claim identical(@outboxes, old @outboxes)
 
   if not @schedule.remove(key) {
-    fail if @is_in_use(key) { Refusal.fired } else { Refusal.unknown }
+    fail if @ids_in_use.has(key) { Refusal.fired } else { Refusal.unknown }
   }
 
-  @release_id(key)
+  @ids_in_use.remove(key)
 }
 
 // Fires the timers that are due at `now`, as one batch for each owner. Returns those owners.
@@ -228,7 +215,7 @@ pub fn State.acknowledge(edit self, owner: Str, number: Int) {
   edit outbox = @outboxes.get(owner) else fail Refusal.unknown
   if not 1 <= number <= outbox.last_number { fail Refusal.unknown }
   batch = outbox.remove(number) else return
-  for timer in batch.timers.value { @release_id(timer.key) }
+  for timer in batch.timers.value { @ids_in_use.remove(timer.key) }
 }
 
 // Returns a page of an owner's unacknowledged batches that come after the number `after`.
@@ -268,11 +255,11 @@ pub State is state_machine.InRows {
     match row {
       :pending(timer) => {
         @schedule.restore(timer)
-        @reserve_id(timer.key)
+        _ = @ids_in_use.add(timer.key)
       }
       :fired(batch, timer) => {
         @outboxes.get_or_insert(timer.key.owner, Outbox()).restore_timer(batch, timer)
-        @reserve_id(timer.key)
+        _ = @ids_in_use.add(timer.key)
       }
       :last_batch(owner, number) =>
         @outboxes.get_or_insert(owner, Outbox()).restore_last_number(number)

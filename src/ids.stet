@@ -1,0 +1,31 @@
+// A set of timers' keys, which can count each owner's.
+import ./timer { Key }
+
+pub type Ids { by_owner: Map<Text, Set<Text>> = Map() }
+
+pub fn Ids.new() -> Ids { Ids {} }
+
+pub fn Ids.has(self, key: Key) -> Bool { @by_owner.get(key.owner) is some(ids) and ids.has(key.id) }
+
+pub fn Ids.count(self, owner: Str) -> Size { @by_owner.get(owner)?.size else 0 }
+
+// Returns false if the key was already there.
+pub fn Ids.add(edit self, key: Key) -> Bool {
+  claim result == not (old self).has(key)
+  claim every other: Key { @has(other) == (other == key or (old self).has(other)) }
+  claim every owner: Text {
+    @count(owner) == (old self).count(owner) + if result and owner == key.owner { 1 } else { 0 }
+  }
+
+  @by_owner.get_or_insert(key.owner, Set()).add(key.id)
+}
+
+pub fn Ids.remove(edit self, key: Key) {
+  claim every other: Key { @has(other) == (other != key and (old self).has(other)) }
+  claim every owner: Text {
+    @count(owner)
+      == (old self).count(owner) - if (old self).has(key) and owner == key.owner { 1 } else { 0 }
+  }
+
+  if edit @by_owner.get(key.owner) is some(ids) { ids.swap_remove(key.id) }
+}
