@@ -1,5 +1,5 @@
 // A set of timers' keys, which can count each owner's.
-import ./timer { Key }
+import ./timer { Key, Timer, has_key }
 
 pub type Ids { by_owner: Map<Text, Set<Text>> = Map() }
 
@@ -28,4 +28,18 @@ pub fn Ids.remove(edit self, key: Key) {
   }
 
   if edit @by_owner.get(key.owner) is some(ids) { ids.swap_remove(key.id) }
+}
+
+pub fn Ids.remove_all(edit self, timers: [Timer]) {
+  claim every key: Key {
+    @has(key) == ((old self).has(key) and not has_key(timers, key))
+  }
+
+  for at, timer in timers {
+    invariant every key: Key {
+      @has(key) == ((old self).has(key) and not has_key(timers[..at], key))
+    }
+
+    @remove(timer.key)
+  }
 }

@@ -15,6 +15,14 @@ pub type Outbox {
     if @batches.get(number) is some(batch) { batch.number == number and number <= @last_number }
   }
 
+pub spec fn Outbox.timers(self, number: Int) -> [Timer] {
+  if Int.min_value() <= number <= Int.max_value() and @batches.get(number) is some(batch) {
+    batch.timers.value
+  } else {
+    []
+  }
+}
+
 pub fn Outbox.new() -> Outbox { Outbox {} }
 
 pub fn Outbox.add(edit self, take timers: List<Timer>) {
@@ -58,6 +66,13 @@ pub fn Outbox.restore_last_number(edit self, number: Int) {
 
 // Adds a timer to the end of a batch.
 pub fn Outbox.restore_timer(edit self, number: Int, timer: Timer) {
+  claim @last_number == max(old @last_number, number)
+  claim @batches.get(number) is some(batch)
+    and batch.timers.value == (old self).timers(number) + [timer]
+  claim every other: Int {
+    other == number or @batches.get(other) == (old @batches).get(other)
+  }
+
   @restore_last_number(number)
   var batch = @batches.remove(number) else Batch { number, timers: Frozen.of(List<Timer>()) }
   batch.timers.edit_value(timers => timers.push(timer))

@@ -61,6 +61,11 @@ pub fn Schedule.add(edit self, key: Key, deadline: Deadline, payload: Str) -> Bo
 
 // Adds a timer that already has its serial, as one from a snapshot does.
 pub fn Schedule.restore(edit self, timer: Timer) {
+  claim @pending.get(timer.key) == timer
+  claim every other: Key {
+    other == timer.key or @pending.get(other) == (old @pending).get(other)
+  }
+
   _ = @pending.put(timer.key, timer)
   @heap.push(entry_of(timer), is_sooner)
   @next_serial = max(@next_serial, timer.serial + 1)

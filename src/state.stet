@@ -2,7 +2,8 @@
 import bytes { Bytes }
 import server/state_machine
 import ./ids { Ids }
-import ./outbox { Batch, Outbox }
+import ./outbox { Batch }
+import ./outboxes { Outboxes }
 import ./schedule { Schedule }
 import ./timer { Deadline, Key, Timer, has_no_repeats, is_in_firing_order }
 
@@ -15,12 +16,20 @@ pub type Refusal =
 
 pub type State {
   pub readonly schedule: Schedule = Schedule(),
-  outboxes: Map<Text, Outbox> = Map(),
+  outboxes: Outboxes = Outboxes(),
 
   // Each client's ids, from when they're set until they're cancelled or acknowledged. One that has
   // fired stays in use, or a SET that's repeated after a lost reply could wake its client twice.
   ids_in_use: Ids = Ids(),
 }
+  // The ids in use are exactly those of the timers that are pending or in a batch.
+  claim every key: Key {
+    @ids_in_use.has(key) == (@schedule.pending.has(key) or @outboxes.has_fired(key))
+  }
+  // A timer that's in a batch isn't pending as well, so it can't fire again.
+  claim every key: Key {
+    not (@schedule.pending.has(key) and @outboxes.has_fired(key))
+  }
   // **Never twice.** No batch changes, none comes back after it's gone, and no number is reused.
   claim every method except [restore] {
     every owner: Text {
@@ -34,23 +43,9 @@ pub type State {
 
 spec fn State.pending(self, key: Key) -> Timer? { @schedule.pending.get(key) }
 
-spec fn State.last_number(self, owner: Str) -> Int { @outboxes.get(owner)?.last_number else 0 }
+spec fn State.last_number(self, owner: Str) -> Int { @outboxes.last_number(owner) }
 
-spec fn State.batch(self, owner: Str, number: Int) -> Batch? {
-  if not Int.min_value() <= number <= Int.max_value() { return none }
-  (try @outboxes.get(owner)).batches.get(number)
-}
-
-spec fn State.last_batch(self, owner: Str) -> Batch? {
-  outbox = try @outboxes.get(owner)
-  outbox.batches.get(outbox.last_number)
-}
-
-spec fn State.has_one_more_batch(self, before: State, owner: Str) -> Bool {
-  @last_number(owner) == before.last_number(owner) + 1 and every number: Int {
-    number == @last_number(owner) or @batch(owner, number) == before.batch(owner, number)
-  }
-}
+spec fn State.batch(self, owner: Str, number: Int) -> Batch? { @outboxes.batch(owner, number) }
 
 pub fn State.new() -> State { State {} }
 
@@ -101,7 +96,7 @@ pub fn State.tick(edit self, now: Int) -> List<Text> {
     if (old self).pending(key) is some(timer) and timer.deadline <= now {
       @pending(key) is none
         and result.has(key.owner)
-        and @last_batch(key.owner) is some(batch)
+        and @outboxes.last_batch(key.owner) is some(batch)
         and batch.timers.value.has(timer)
     } else {
       @pending(key) == (old self).pending(key)
@@ -111,8 +106,8 @@ pub fn State.tick(edit self, now: Int) -> List<Text> {
   // **Never early, and in order.** Each owner in the result gets one batch, and nobody else does.
   claim every owner: Text {
     if result.has(owner) {
-      @has_one_more_batch(old self, owner)
-        and @last_batch(owner) is some(batch)
+      @outboxes.has_one_more_batch(old @outboxes, owner)
+        and @outboxes.last_batch(owner) is some(batch)
         and is_in_firing_order(batch.timers.value)
         and has_no_repeats(batch.timers.value)
         and every timer in batch.timers.value {
@@ -121,80 +116,11 @@ pub fn State.tick(edit self, now: Int) -> List<Text> {
             and (old self).pending(timer.key) == timer
         }
     } else {
-      identical(@outboxes.get(owner), (old @outboxes).get(owner))
+      @outboxes.is_same_for(old @outboxes, owner)
     }
   }
 
-  due = group_by_owner(@schedule.take_due(now))
-  owners = due.keys()
-  @add_batches(due)
-  owners
-}
-
-fn State.add_batches(edit self, take groups: Map<Text, List<Timer>>) {
-  claim identical(@schedule, old @schedule)
-  claim every owner: Text {
-    if (old groups).get(owner) is some(timers) {
-      @has_one_more_batch(old self, owner)
-        and @last_batch(owner) is some(batch)
-        and batch.timers.value == timers
-    } else {
-      identical(@outboxes.get(owner), (old @outboxes).get(owner))
-    }
-  }
-
-  owners = groups.keys()
-  for at, owner in owners {
-    invariant every name: Text {
-      owners[..at].has(name) or groups.get(name) == (old groups).get(name)
-    }
-
-    invariant every name: Text {
-      if (old groups).get(name) is some(group) and owners[..at].has(name) {
-        @has_one_more_batch(old self, name)
-          and @last_batch(name) is some(batch)
-          and batch.timers.value == group
-      } else {
-        identical(@outboxes.get(name), (old @outboxes).get(name))
-      }
-    }
-
-    timers = groups.swap_remove(owner) else panic("each owner has a group")
-    @outboxes.get_or_insert(owner, Outbox()).add(timers)
-  }
-}
-
-// The timers are moved, where `group_by` would copy them. After an outage they may all be due at
-// once, and there may be no room for a copy.
-fn group_by_owner(take timers: List<Timer>) -> Map<Text, List<Timer>> {
-  proved require is_in_firing_order(timers) and has_no_repeats(timers)
-  claim every timer in old timers {
-    result.get(timer.key.owner) is some(group) and group.has(timer)
-  }
-
-  claim every owner, group in result {
-    is_in_firing_order(group)
-      and has_no_repeats(group)
-      and every timer in group { timer.key.owner == owner and (old timers).has(timer) }
-  }
-
-  var groups = Map<Text, List<Timer>>()
-  for at, timer in take timers {
-    invariant every done in (old timers)[..at] {
-      groups.get(done.key.owner) is some(group) and group.has(done)
-    }
-
-    invariant every owner, group in groups {
-      is_in_firing_order(group)
-        and has_no_repeats(group)
-        and every done in group { done.key.owner == owner and (old timers)[..at].has(done) }
-    }
-
-    edit group = groups.get_or_insert(timer.key.owner, [])
-    group.push(timer)
-  }
-
-  groups
+  @outboxes.add_batches(@schedule.take_due(now))
 }
 
 // Acknowledging a batch again does nothing, so a client can repeat an ACK whose reply was lost.
@@ -212,10 +138,9 @@ pub fn State.acknowledge(edit self, owner: Str, number: Int) {
 
   claim identical(@schedule, old @schedule)
 
-  edit outbox = @outboxes.get(owner) else fail Refusal.unknown
-  if not 1 <= number <= outbox.last_number { fail Refusal.unknown }
-  batch = outbox.remove(number) else return
-  for timer in batch.timers.value { @ids_in_use.remove(timer.key) }
+  if not 1 <= number <= @outboxes.last_number(owner) { fail Refusal.unknown }
+  batch = @outboxes.remove(owner, number) else return
+  @ids_in_use.remove_all(batch.timers.value)
 }
 
 // Returns a page of an owner's unacknowledged batches that come after the number `after`.
@@ -225,7 +150,7 @@ pub fn State.batches_after(self, owner: Str, after: Int, limit: Size) -> List<Ba
     batch.number > after and @batch(owner, batch.number) == batch
   }
 
-  outbox = @outboxes.get(owner) else return []
+  outbox = @outboxes.by_owner.get(owner) else return []
   outbox.page(after, limit)
 }
 
@@ -243,7 +168,7 @@ pub State is state_machine.InRows {
 
   fn each_row(self, save: fn(take Row)) {
     for entry in @schedule.pending.iter() { save(:pending(entry.value)) }
-    for owner, outbox in @outboxes {
+    for owner, outbox in @outboxes.by_owner {
       save(:last_batch(owner, outbox.last_number))
       for entry in outbox.batches.iter() {
         for timer in entry.value.timers.value { save(:fired(entry.key, timer)) }
@@ -254,15 +179,14 @@ pub State is state_machine.InRows {
   fn restore(edit self, row: Row) {
     match row {
       :pending(timer) => {
+        if not @ids_in_use.add(timer.key) { panic("a snapshot has each timer once") }
         @schedule.restore(timer)
-        _ = @ids_in_use.add(timer.key)
       }
       :fired(batch, timer) => {
-        @outboxes.get_or_insert(timer.key.owner, Outbox()).restore_timer(batch, timer)
-        _ = @ids_in_use.add(timer.key)
+        if not @ids_in_use.add(timer.key) { panic("a snapshot has each timer once") }
+        @outboxes.restore_timer(batch, timer)
       }
-      :last_batch(owner, number) =>
-        @outboxes.get_or_insert(owner, Outbox()).restore_last_number(number)
+      :last_batch(owner, number) => @outboxes.restore_last_number(owner, number)
     }
   }
 }

@@ -42,3 +42,7 @@ pub spec fn has_no_repeats(timers: [Timer]) -> Bool {
     every j in 0..i { timers[j].key != timers[i].key }
   }
 }
+
+pub spec fn has_key(timers: [Timer], key: Key) -> Bool {
+  any timer in timers { timer.key == key }
+}
