@@ -1,5 +1,5 @@
 // A set of timers' keys, which can count each owner's.
-import ./timer { Key, Timer, has_key }
+import ./timer { Key, Timer, has_key, has_no_repeats }
 
 pub type Ids { by_owner: Map<Text, Set<Text>> = Map() }
 
@@ -31,13 +31,22 @@ pub fn Ids.remove(edit self, key: Key) {
 }
 
 pub fn Ids.remove_all(edit self, timers: [Timer]) {
+  proved require has_no_repeats(timers) and every timer in timers { @has(timer.key) }
   claim every key: Key {
     @has(key) == ((old self).has(key) and not has_key(timers, key))
+  }
+
+  claim every owner: Text {
+    @count(owner) == (old self).count(owner) - timers.count(timer => timer.key.owner == owner)
   }
 
   for at, timer in timers {
     invariant every key: Key {
       @has(key) == ((old self).has(key) and not has_key(timers[..at], key))
+    }
+
+    invariant every owner: Text {
+      @count(owner) == (old self).count(owner) - timers[..at].count(done => done.key.owner == owner)
     }
 
     @remove(timer.key)

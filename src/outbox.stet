@@ -10,9 +10,11 @@ pub type Outbox {
   pub readonly batches: SortedMap<Int, Batch> = SortedMap.new(),
   pub readonly last_number: Int = 0,
 }
-  claim @batches.is_valid()
+  claim @batches.is_valid() and @last_number >= 0
   claim every number: Int {
-    if @batches.get(number) is some(batch) { batch.number == number and number <= @last_number }
+    if @batches.get(number) is some(batch) {
+      batch.number == number and 1 <= number <= @last_number and not batch.timers.value.is_empty()
+    }
   }
 
 pub spec fn Outbox.timers(self, number: Int) -> [Timer] {
@@ -26,6 +28,7 @@ pub spec fn Outbox.timers(self, number: Int) -> [Timer] {
 pub fn Outbox.new() -> Outbox { Outbox {} }
 
 pub fn Outbox.add(edit self, take timers: List<Timer>) {
+  proved require not timers.is_empty()
   claim @last_number == old @last_number + 1
   claim @batches.get(@last_number) is some(batch) and batch.timers.value == old timers
   claim every other: Int {
@@ -66,6 +69,7 @@ pub fn Outbox.restore_last_number(edit self, number: Int) {
 
 // Adds a timer to the end of a batch.
 pub fn Outbox.restore_timer(edit self, number: Int, timer: Timer) {
+  require number >= 1
   claim @last_number == max(old @last_number, number)
   claim @batches.get(number) is some(batch)
     and batch.timers.value == (old self).timers(number) + [timer]

@@ -3,10 +3,11 @@ import ./outbox { Batch, Outbox }
 import ./timer { Key, Timer, has_key, has_no_repeats, is_in_firing_order }
 
 pub type Outboxes { pub readonly by_owner: Map<Text, Outbox> = Map() }
-  // A batch holds only its owner's timers.
+  // A batch holds only its owner's timers, each of them once.
   claim every owner: Text {
     every number: Int {
-      every timer in timers_in(@by_owner, owner, number) { timer.key.owner == owner }
+      has_no_repeats(timers_in(@by_owner, owner, number))
+        and every timer in timers_in(@by_owner, owner, number) { timer.key.owner == owner }
     }
   }
   // No timer is in two batches.
@@ -60,6 +61,7 @@ pub fn Outboxes.new() -> Outboxes { Outboxes {} }
 pub fn Outboxes.last_number(self, owner: Str) -> Int { @by_owner.get(owner)?.last_number else 0 }
 
 fn Outboxes.add(edit self, owner: Str, take timers: List<Timer>) {
+  proved require has_no_repeats(timers) and not timers.is_empty()
   proved require every timer in timers { timer.key.owner == owner and not @has_fired(timer.key) }
   claim @has_one_more_batch(old self, owner)
   claim @last_batch(owner) is some(batch) and batch.timers.value == old timers
@@ -105,7 +107,9 @@ pub fn Outboxes.add_batches(edit self, take due: List<Timer>) -> List<Text> {
 
 fn Outboxes.add_groups(edit self, take groups: Map<Text, List<Timer>>) {
   proved require every owner, group in groups {
-    every timer in group { timer.key.owner == owner and not @has_fired(timer.key) }
+    has_no_repeats(group)
+      and not group.is_empty()
+      and every timer in group { timer.key.owner == owner and not @has_fired(timer.key) }
   }
 
   claim every owner: Text {
@@ -162,7 +166,8 @@ fn group_by_owner(take timers: List<Timer>) -> Map<Text, List<Timer>> {
   }
 
   claim every owner, group in result {
-    is_in_firing_order(group)
+    not group.is_empty()
+      and is_in_firing_order(group)
       and has_no_repeats(group)
       and every timer in group { timer.key.owner == owner and (old timers).has(timer) }
   }
@@ -174,7 +179,8 @@ fn group_by_owner(take timers: List<Timer>) -> Map<Text, List<Timer>> {
     }
 
     invariant every owner, group in groups {
-      is_in_firing_order(group)
+      not group.is_empty()
+        and is_in_firing_order(group)
         and has_no_repeats(group)
         and every done in group { done.key.owner == owner and (old timers)[..at].has(done) }
     }

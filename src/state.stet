@@ -47,13 +47,40 @@ spec fn State.last_number(self, owner: Str) -> Int { @outboxes.last_number(owner
 
 spec fn State.batch(self, owner: Str, number: Int) -> Batch? { @outboxes.batch(owner, number) }
 
-pub fn State.new() -> State { State {} }
+// The timer is pending, or in a batch that hasn't been acknowledged.
+spec fn State.holds(self, key: Key) -> Bool {
+  @pending(key) is not none or @outboxes.has_fired(key)
+}
+
+// How much of its quota an owner has used.
+spec fn State.timer_count(self, owner: Str) -> Int { @ids_in_use.count(owner) }
+
+// The only change to the counts is that this owner's has grown by `change`.
+spec fn State.counts_differ_by(self, before: State, owner: Str, change: Int) -> Bool {
+  every name: Text {
+    @timer_count(name) == before.timer_count(name) + if name == owner { change } else { 0 }
+  }
+}
+
+pub fn State.new() -> State {
+  claim every key: Key { not result.holds(key) }
+  claim every owner: Text {
+    result.timer_count(owner) == 0 and result.last_number(owner) == 0
+  }
+
+  State {}
+}
 
 pub fn State.set(edit self, key: Key, deadline: Deadline, payload: Str, max_timers: Size) {
-  claim succeeds
-    == (not (old @ids_in_use).has(key)
-      and (old self).pending(key) is none
-      and (old @ids_in_use).count(key.owner) < max_timers)
+  claim if (old self).holds(key) {
+    fails Refusal.exists
+  } else if (old self).timer_count(key.owner) >= max_timers {
+    fails Refusal.quota
+  } else {
+    succeeds
+  }
+
+  claim @counts_differ_by(old self, key.owner, if succeeds { 1 } else { 0 })
   claim if succeeds {
     @pending(key) is some(timer)
       and timer.deadline == deadline
@@ -79,7 +106,12 @@ pub fn State.set(edit self, key: Key, deadline: Deadline, payload: Str, max_time
 pub fn State.cancel(edit self, key: Key) {
   // **Cancelling.** Any pending timer can be cancelled, and a tick only fires pending ones.
   claim succeeds == ((old self).pending(key) is not none) and @pending(key) is none
+  claim if fails {
+    if @outboxes.has_fired(key) { fails Refusal.fired } else { fails Refusal.unknown }
+  }
+
   claim every other: Key { other == key or @pending(other) == (old self).pending(other) }
+  claim @counts_differ_by(old self, key.owner, if succeeds { -1 } else { 0 })
   claim identical(@outboxes, old @outboxes)
 
   if not @schedule.remove(key) {
@@ -120,6 +152,8 @@ pub fn State.tick(edit self, now: Int) -> List<Text> {
     }
   }
 
+  claim identical(@ids_in_use, old @ids_in_use)
+
   @outboxes.add_batches(@schedule.take_due(now))
 }
 
@@ -137,6 +171,9 @@ pub fn State.acknowledge(edit self, owner: Str, number: Int) {
   }
 
   claim identical(@schedule, old @schedule)
+  claim succeeds or fails Refusal.unknown
+  claim every name: Text { @last_number(name) == (old self).last_number(name) }
+  claim @counts_differ_by(old self, owner, -(old @outboxes).timers(owner, number).size)
 
   if not 1 <= number <= @outboxes.last_number(owner) { fail Refusal.unknown }
   batch = @outboxes.remove(owner, number) else return
