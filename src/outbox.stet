@@ -6,6 +6,20 @@ import ./timer { Timer }
 // again can tell by its number. It's Frozen so that a connection can send it without a copy.
 pub data Batch { number: Int, timers: Frozen<List<Timer>> }
 
+spec fn total_timers(batches: [Batch]) -> Int { batches.sum(batch => batch.timers.value.size) }
+
+// The batches are oldest first, and none comes after the page already has `limit` timers.
+pub spec fn is_one_page(batches: [Batch], limit: Int) -> Bool {
+  every i in 0..batches.size {
+    total_timers(batches[..i]) < limit and every j in 0..i { batches[j].number < batches[i].number }
+  }
+}
+
+// The page was full before it got to that number.
+pub spec fn ends_before(batches: [Batch], limit: Int, number: Int) -> Bool {
+  total_timers(batches) >= limit and every batch in batches { batch.number < number }
+}
+
 pub type Outbox {
   pub readonly batches: SortedMap<Int, Batch> = SortedMap.new(),
   pub readonly last_number: Int = 0,
@@ -46,12 +60,36 @@ pub fn Outbox.remove(edit self, number: Int) -> Batch? { @batches.remove(number)
 // `limit` timers, but never splits a batch.
 pub fn Outbox.page(self, after: Int, limit: Size) -> List<Batch> {
   claim every batch in result { batch.number > after and @batches.get(batch.number) == batch }
+  claim is_one_page(result, limit)
+  claim every number: Int {
+    if number > after and @batches.get(number) is some(batch) {
+      result.has(batch) or ends_before(result, limit, number)
+    }
+  }
+
+  later = @batches.iter().greater_than(after)
+  spec entries = later.entries()
+  proof later.is_ascending_when_valid()
+  prove every i in 0..entries.size {
+    every j in 0..i { entries[j].key < entries[i].key }
+  }
+
+  prove every entry in entries {
+    entry.key > after and @batches.get(entry.key) == entry.value and entry.value.number == entry.key
+  }
+
+  prove every number: Int {
+    if number > after and @batches.has(number) {
+      any entry in entries { entry.key == number }
+    }
+  }
 
   var page = List<Batch>(), timer_count = 0
-  for entry in @batches.iter().greater_than(after) {
-    invariant every later in _rest.entries() {
-      later.key > after and @batches.get(later.key) == later.value
-    }
+  for entry in later {
+    invariant page.size <= entries.size and identical(_rest.entries(), entries[page.size..])
+    invariant every i in 0..page.size { page[i] == entries[i].value }
+    invariant timer_count == total_timers(page)
+    invariant every i in 0..page.size { total_timers(page[..i]) < limit }
 
     if timer_count >= limit { break }
     page.push(entry.value)

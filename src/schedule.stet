@@ -1,5 +1,5 @@
 // The pending timers of all clients, and the heap that says which falls due next.
-import sorted { SortedMap }
+import sorted { SortedMap, is_ascending }
 import ./timer { Deadline, Key, Timer, has_no_repeats, is_in_firing_order, may_precede }
 
 // A timer's place in the heap.
@@ -158,12 +158,56 @@ fn Schedule.pop(edit self) -> Timer? {
   if is_live(entry, @pending) { @pending.remove(entry.key) } else { none }
 }
 
+// These are an owner's pending timers whose ids come after `after`, in order of id. The only ones
+// left out are those that come after a full page.
+pub spec fn Schedule.is_page(self, timers: [Timer], owner: Str, after: Str, limit: Int) -> Bool {
+  timers.size <= limit
+    and (every timer in timers {
+      timer.key.owner == owner and timer.key.id > after and @pending.get(timer.key) == timer
+    })
+    and (every i in 0..timers.size {
+      every j in 0..i { timers[j].key.id < timers[i].key.id }
+    })
+    and every key: Key {
+      if key.owner == owner and key.id > after and @pending.get(key) is some(timer) {
+        timers.has(timer)
+          or (timers.size == limit and every shown in timers { shown.key.id < key.id })
+      }
+    }
+}
+
 // Returns up to `limit` of an owner's timers whose ids come after `after`, in order of id.
 pub fn Schedule.page(self, owner: Str, after: Str, limit: Size) -> List<Timer> {
-  claim every timer in result { timer.key.owner == owner }
+  claim @is_page(result, owner, after, limit)
+
+  later = @pending.iter().greater_than(Key { owner, id: after })
+  spec entries = later.entries()
+  proof later.is_ascending_when_valid()
+  prove every i in 0..entries.size {
+    every j in 0..i { entries[j].key < entries[i].key }
+  }
+
+  prove every entry in entries {
+    entry.key > Key { owner, id: after }
+      and @pending.get(entry.key) == entry.value
+      and entry.value.key == entry.key
+  }
+
+  prove every key: Key {
+    if key > Key { owner, id: after } and @pending.has(key) {
+      any entry in entries { entry.key == key }
+    }
+  }
 
   var timers = List<Timer>()
-  for entry in @pending.iter().greater_than(Key { owner, id: after }) {
+  for entry in later {
+    invariant timers.size <= limit
+      and timers.size <= entries.size
+      and identical(_rest.entries(), entries[timers.size..])
+    invariant every i in 0..timers.size {
+      timers[i] == entries[i].value and timers[i].key.owner == owner
+    }
+
     if entry.value.key.owner != owner or timers.size == limit { break }
     timers.push(entry.value)
   }

@@ -2,7 +2,7 @@
 import bytes { Bytes }
 import server/state_machine
 import ./ids { Ids }
-import ./outbox { Batch }
+import ./outbox { Batch, ends_before, is_one_page }
 import ./outboxes { Outboxes }
 import ./schedule { Schedule }
 import ./timer { Deadline, Key, Timer, has_no_repeats, is_in_firing_order }
@@ -180,12 +180,25 @@ pub fn State.acknowledge(edit self, owner: Str, number: Int) {
   @ids_in_use.remove_all(batch.timers.value)
 }
 
+// These are an owner's unacknowledged batches that come after the number `after`. The only ones
+// left out are those that come after a full page.
+pub spec fn State.is_page(self, batches: [Batch], owner: Str, after: Int, limit: Int) -> Bool {
+  is_one_page(batches, limit)
+    and (every batch in batches {
+      batch.number > after and @batch(owner, batch.number) == batch
+    })
+    and every number: Int {
+      if number > after and @batch(owner, number) is some(batch) {
+        batches.has(batch) or ends_before(batches, limit, number)
+      }
+    }
+}
+
 // Returns a page of an owner's unacknowledged batches that come after the number `after`.
 pub fn State.batches_after(self, owner: Str, after: Int, limit: Size) -> List<Batch> {
-  // No batch is handed out for sending once it has been acknowledged, or for another owner.
-  claim every batch in result {
-    batch.number > after and @batch(owner, batch.number) == batch
-  }
+  // No batch is handed out for sending once it has been acknowledged, or for another owner, and
+  // none is skipped.
+  claim @is_page(result, owner, after, limit)
 
   outbox = @outboxes.by_owner.get(owner) else return []
   outbox.page(after, limit)
