@@ -1,13 +1,15 @@
 // Runs commands on the State one at a time. Each is on disk before its caller gets an answer, and a
 // restart runs them again. A query only sees what's on disk, so no batch is sent that a crash could
 // undo, and then make again with other timers.
+part promises
+
 import bytes { Bytes }
 import error
 import tasks
 import server/state_machine
 import ./outbox { Batch }
 import ./state { Refusal, State }
-import ./timer { Deadline, Key, Timer }
+import ./timer { Deadline, Key, Timer, has_no_repeats, is_in_firing_order }
 
 // A long answer is read a page at a time, so that it takes little memory and doesn't hold up
 // others.
@@ -68,6 +70,22 @@ fn refuse_idle_tick(state: State, command: Command) {
 }
 
 fn apply(edit state: State, command: Command) -> Outcome {
+  // These cover any command that's added later. promises.stet defines their terms.
+  claim if refusal_for(old state, command) is some(refusal) { fails refusal } else { succeeds }
+  claim every key: Key { is_timer_right(old state, state, command, key) }
+  claim every owner: Text { are_batches_right(old state, state, command, owner) }
+  claim every owner: Text {
+    state.timer_count(owner)
+      == (old state).timer_count(owner) + quota_taken(old state, command, owner)
+  }
+
+  // Each client that has a new batch is woken.
+  claim every owner: Text {
+    if state.last_number(owner) != (old state).last_number(owner) {
+      succeeds and owners_to_wake(result).has(owner)
+    }
+  }
+
   match command {
     :set(key, deadline, payload, max_timers) => state.set(key, deadline, payload, max_timers)
     :cancel(key) => state.cancel(key)
@@ -79,6 +97,13 @@ fn apply(edit state: State, command: Command) -> Outcome {
 }
 
 fn answer(state: State, query: Query) -> Page {
+  claim match query {
+    :pending(owner, after_id) =>
+      result is :pending(timers) and state.schedule.is_page(timers, owner, after_id, page_size)
+    :batches(owner, after_number) =>
+      result is :batches(batches) and state.is_page(batches, owner, after_number, page_size)
+  }
+
   match query {
     :pending(owner, after_id) => :pending(state.schedule.page(owner, after_id, page_size))
     :batches(owner, after_number) => :batches(state.batches_after(owner, after_number, page_size))

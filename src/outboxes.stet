@@ -95,11 +95,16 @@ pub fn Outboxes.add_batches(edit self, take due: List<Timer>) -> List<Text> {
     }
   }
 
+  claim every owner in result {
+    any timer in old due { timer.key.owner == owner }
+  }
+
   claim every key: Key {
     @has_fired(key) == ((old self).has_fired(key) or has_key(old due, key))
   }
 
   groups = group_by_owner(due)
+  prove every owner, group in groups { group[0].key.owner == owner and (old due).has(group[0]) }
   owners = groups.keys()
   @add_groups(groups)
   owners

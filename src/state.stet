@@ -16,7 +16,7 @@ pub type Refusal =
 
 pub type State {
   pub readonly schedule: Schedule = Schedule(),
-  outboxes: Outboxes = Outboxes(),
+  pub readonly outboxes: Outboxes = Outboxes(),
 
   // Each client's ids, from when they're set until they're cancelled or acknowledged. One that has
   // fired stays in use, or a SET that's repeated after a lost reply could wake its client twice.
@@ -41,22 +41,22 @@ pub type State {
     }
   }
 
-spec fn State.pending(self, key: Key) -> Timer? { @schedule.pending.get(key) }
+pub spec fn State.pending(self, key: Key) -> Timer? { @schedule.pending.get(key) }
 
-spec fn State.last_number(self, owner: Str) -> Int { @outboxes.last_number(owner) }
+pub spec fn State.last_number(self, owner: Str) -> Int { @outboxes.last_number(owner) }
 
-spec fn State.batch(self, owner: Str, number: Int) -> Batch? { @outboxes.batch(owner, number) }
+pub spec fn State.batch(self, owner: Str, number: Int) -> Batch? { @outboxes.batch(owner, number) }
 
 // The timer is pending, or in a batch that hasn't been acknowledged.
-spec fn State.holds(self, key: Key) -> Bool {
+pub spec fn State.holds(self, key: Key) -> Bool {
   @pending(key) is not none or @outboxes.has_fired(key)
 }
 
 // How much of its quota an owner has used.
-spec fn State.timer_count(self, owner: Str) -> Int { @ids_in_use.count(owner) }
+pub spec fn State.timer_count(self, owner: Str) -> Int { @ids_in_use.count(owner) }
 
 // The only change to the counts is that this owner's has grown by `change`.
-spec fn State.counts_differ_by(self, before: State, owner: Str, change: Int) -> Bool {
+pub spec fn State.counts_differ_by(self, before: State, owner: Str, change: Int) -> Bool {
   every name: Text {
     @timer_count(name) == before.timer_count(name) + if name == owner { change } else { 0 }
   }
@@ -149,6 +149,13 @@ pub fn State.tick(edit self, now: Int) -> List<Text> {
         }
     } else {
       @outboxes.is_same_for(old @outboxes, owner)
+    }
+  }
+
+  // No batch is made for an owner that has nothing due.
+  claim every owner in result {
+    any key: Key {
+      key.owner == owner and (old self).pending(key) is some(timer) and timer.deadline <= now
     }
   }
 
