@@ -52,3 +52,28 @@ pub fn Ids.remove_all(edit self, timers: [Timer]) {
     @remove(timer.key)
   }
 }
+
+pub proof fn same_keys_give_same_count(a: Ids, b: Ids, owner: Text) {
+  require every key: Key { a.has(key) == b.has(key) }
+  claim a.count(owner) == b.count(owner)
+
+  no_more_keys_give_no_higher_count(a, b, owner)
+  no_more_keys_give_no_higher_count(b, a, owner)
+}
+
+proof fn no_more_keys_give_no_higher_count(a: Ids, b: Ids, owner: Text) {
+  require every key: Key {
+    if a.has(key) { b.has(key) }
+  }
+
+  claim a.count(owner) <= b.count(owner)
+
+  if a.by_owner.get(owner) is some(ours) {
+    prove every id in ours { a.has(Key { owner, id }) and b.has(Key { owner, id }) }
+    if b.by_owner.get(owner) is some(theirs) {
+      pigeonhole(ours.keys(), id => id, theirs.keys())
+    } else {
+      prove ours.size == 0 or ours.has(ours.keys()[0])
+    }
+  }
+}

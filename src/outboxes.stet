@@ -219,6 +219,11 @@ pub fn Outboxes.remove(edit self, owner: Str, number: Int) -> Batch? {
 
 pub fn Outboxes.restore_last_number(edit self, owner: Str, number: Int) {
   claim every key: Key { @has_fired(key) == (old self).has_fired(key) }
+  claim @last_number(owner) == max((old self).last_number(owner), number)
+  claim every name: Text {
+    (name == owner or @is_same_for(old self, name))
+      and every other: Int { @timers(name, other) == (old self).timers(name, other) }
+  }
 
   @by_owner.get_or_insert(owner, Outbox()).restore_last_number(number)
 }
@@ -226,6 +231,13 @@ pub fn Outboxes.restore_last_number(edit self, owner: Str, number: Int) {
 // Adds a timer to the end of a batch.
 pub fn Outboxes.restore_timer(edit self, number: Int, timer: Timer) {
   proved require not @has_fired(timer.key)
+  claim @last_number(timer.key.owner) == max((old self).last_number(timer.key.owner), number)
+  claim @timers(timer.key.owner, number) == (old self).timers(timer.key.owner, number) + [timer]
+  claim every other: Int {
+    other == number or @timers(timer.key.owner, other) == (old self).timers(timer.key.owner, other)
+  }
+
+  claim every name: Text { name == timer.key.owner or @is_same_for(old self, name) }
   claim every key: Key {
     @has_fired(key) == ((old self).has_fired(key) or key == timer.key)
   }

@@ -1,8 +1,10 @@
 // All that survives a restart, and the rules for changing it. Nothing here waits or reads a clock.
+part snapshot_proof
+
 import bytes { Bytes }
 import server/state_machine
-import ./ids { Ids }
-import ./outbox { Batch, ends_before, is_one_page }
+import ./ids { Ids, same_keys_give_same_count }
+import ./outbox { Batch, Outbox, ends_before, is_one_page }
 import ./outboxes { Outboxes }
 import ./schedule { Schedule }
 import ./timer { Deadline, Key, Timer, has_no_repeats, is_in_firing_order }
@@ -224,16 +226,25 @@ pub State is state_machine.InRows {
   Row = Row
 
   fn each_row(self, save: fn(take Row)) {
-    for entry in @schedule.pending.iter() { save(:pending(entry.value)) }
-    for owner, outbox in @outboxes.by_owner {
-      save(:last_batch(owner, outbox.last_number))
-      for entry in outbox.batches.iter() {
-        for timer in entry.value.timers.value { save(:fired(entry.key, timer)) }
-      }
-    }
+    claim State.save_rows.calls.size == 1
+
+    _ = @save_rows(save)
   }
 
   fn restore(edit self, row: Row) {
+    // A row adds what it says, and changes nothing else.
+    claim every key: Key {
+      @pending(key) == row.pending_after((old self).pending(key), key)
+    }
+
+    claim every owner: Text {
+      @last_number(owner) == row.last_number_after((old self).last_number(owner), owner)
+        and every number: Int {
+          @outboxes.timers(owner, number)
+            == (old @outboxes).timers(owner, number) + row.timers_for(owner, number)
+        }
+    }
+
     match row {
       :pending(timer) => {
         if not @ids_in_use.add(timer.key) { panic("a snapshot has each timer once") }
@@ -245,5 +256,88 @@ pub State is state_machine.InRows {
       }
       :last_batch(owner, number) => @outboxes.restore_last_number(owner, number)
     }
+  }
+}
+
+// Passes a row to `save`. The rows all go through here, so that proofs know what has been saved.
+fn save_row(take row: Row, save: fn(take Row), edit saved: ProofOnly<List<Row>>) {
+  claim saved == old saved + [old row]
+
+  saved = proof_only(saved + [row])
+  save(row)
+}
+
+fn State.save_rows(self, save: fn(take Row)) -> ProofOnly<List<Row>> {
+  // **A snapshot** says exactly what the State holds.
+  claim @is_described_by(result)
+
+  var saved: ProofOnly<List<Row>> = proof_only([])
+  for entry in @schedule.pending.iter() {
+    invariant every later in _rest.entries() { @pending(later.key) == later.value }
+    invariant every key: Key {
+      pending_in(saved, key) == @pending(key) or any later in _rest.entries() { later.key == key }
+    }
+
+    invariant every owner: Text { has_nothing_for(saved, owner) }
+
+    save_row(:pending(entry.value), save, edit saved)
+  }
+
+  for owner, outbox in @outboxes.by_owner {
+    invariant every key: Key { pending_in(saved, key) == @pending(key) }
+    invariant every name: Text {
+      if _rest.has(name) { has_nothing_for(saved, name) } else { @has_outbox_in(saved, name) }
+    }
+
+    @save_outbox(owner, outbox, save, edit saved)
+  }
+
+  saved
+}
+
+fn State.save_outbox(
+  self,
+  owner: Str,
+  outbox: Outbox,
+  save: fn(take Row),
+  edit saved: ProofOnly<List<Row>>,
+) {
+  proved require @outboxes.by_owner.get(owner) is some(own) and identical(own, outbox)
+  proved require has_nothing_for(saved, owner)
+  claim @has_outbox_in(saved, owner) and differ_only_for(old saved, saved, owner)
+
+  save_row(:last_batch(owner, outbox.last_number), save, edit saved)
+  batches = outbox.batches.iter()
+  proof batches.is_ascending_when_valid()
+  for entry in batches {
+    invariant differ_only_for(old saved, saved, owner)
+      and last_number_in(saved, owner) == outbox.last_number
+    invariant every i in 0.._rest.entries().size {
+      every j in 0..i { _rest.entries()[j].key < _rest.entries()[i].key }
+    }
+
+    invariant every later in _rest.entries() {
+      outbox.batches.get(later.key) == later.value and fired_in(saved, owner, later.key).is_empty()
+    }
+
+    invariant every number: Int {
+      fired_in(saved, owner, number) == @outboxes.timers(owner, number)
+        or any later in _rest.entries() { later.key == number }
+    }
+
+    prove @outboxes.timers(owner, entry.key) == entry.value.timers.value
+    save_batch(owner, entry.value, save, edit saved)
+  }
+}
+
+fn save_batch(owner: Str, batch: Batch, save: fn(take Row), edit saved: ProofOnly<List<Row>>) {
+  proved require every timer in batch.timers.value { timer.key.owner == owner }
+  proved require batch.number <= last_number_in(saved, owner)
+  claim has_gained(old saved, saved, owner, batch.number, batch.timers.value)
+
+  for at, timer in batch.timers.value {
+    invariant has_gained(old saved, saved, owner, batch.number, batch.timers.value[..at])
+
+    save_row(:fired(batch.number, timer), save, edit saved)
   }
 }

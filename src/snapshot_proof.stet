@@ -1,0 +1,113 @@
+// Proves that loading a snapshot gives back the State that was saved. The server runs none of this.
+part of state
+
+// ## What one row says
+
+spec fn Row.pending_after(self, before: Timer?, key: Key) -> Timer? {
+  if self is :pending(timer) and timer.key == key { timer } else { before }
+}
+
+spec fn Row.last_number_after(self, before: Int, owner: Str) -> Int {
+  match self {
+    :last_batch(name, number) if name == owner => max(before, number)
+    :fired(number, timer) if timer.key.owner == owner => max(before, number)
+    else => before
+  }
+}
+
+spec fn Row.timers_for(self, owner: Str, number: Int) -> [Timer] {
+  if self is :fired(batch, timer) and batch == number and timer.key.owner == owner {
+    [timer]
+  } else {
+    []
+  }
+}
+
+// ## What a series of rows says
+
+spec fn pending_in(rows: [Row], key: Key) -> Timer? {
+  last = try rows.last()
+  last.pending_after(pending_in(rows[..rows.size - 1], key), key)
+}
+
+spec fn last_number_in(rows: [Row], owner: Str) -> Int {
+  last = rows.last() else return 0
+  last.last_number_after(last_number_in(rows[..rows.size - 1], owner), owner)
+}
+
+spec fn fired_in(rows: [Row], owner: Str, number: Int) -> [Timer] {
+  last = rows.last() else return []
+  fired_in(rows[..rows.size - 1], owner, number) + last.timers_for(owner, number)
+}
+
+spec fn State.is_described_by(self, rows: [Row]) -> Bool {
+  (every key: Key { pending_in(rows, key) == @pending(key) })
+    and every owner: Text { @has_outbox_in(rows, owner) }
+}
+
+spec fn State.has_outbox_in(self, rows: [Row], owner: Str) -> Bool {
+  last_number_in(rows, owner) == @last_number(owner) and every number: Int {
+    fired_in(rows, owner, number) == @outboxes.timers(owner, number)
+  }
+}
+
+// ## A snapshot that's partly saved
+
+spec fn has_nothing_for(rows: [Row], owner: Str) -> Bool {
+  last_number_in(rows, owner) == 0
+    and every number: Int { fired_in(rows, owner, number).is_empty() }
+}
+
+// They say the same of everything but this owner's outbox.
+spec fn differ_only_for(before: [Row], after: [Row], owner: Str) -> Bool {
+  (every key: Key { pending_in(after, key) == pending_in(before, key) }) and every name: Text {
+    name == owner
+      or (last_number_in(after, name) == last_number_in(before, name) and every number: Int {
+        fired_in(after, name, number) == fired_in(before, name, number)
+      })
+  }
+}
+
+// The only difference is that these timers have been added to that batch.
+spec fn has_gained(before: [Row], after: [Row], owner: Str, number: Int, timers: [Timer]) -> Bool {
+  differ_only_for(before, after, owner)
+    and last_number_in(after, owner) == last_number_in(before, owner)
+    and fired_in(after, owner, number) == fired_in(before, owner, number) + timers
+    and every other: Int {
+      other == number or fired_in(after, owner, other) == fired_in(before, owner, other)
+    }
+}
+
+// ## The round trip
+
+// Loads the rows that `save_rows` gave for `original`, as a restart does.
+pub fn reload(original: State, rows: [Row]) -> State {
+  proved require original.is_described_by(rows)
+
+  // **Restarts.** Every timer, batch and number comes back as it was, and nothing else does.
+  claim every key: Key {
+    result.pending(key) == original.pending(key) and result.holds(key) == original.holds(key)
+  }
+
+  claim every owner: Text {
+    result.last_number(owner) == original.last_number(owner)
+      and every number: Int { result.batch(owner, number) == original.batch(owner, number) }
+  }
+
+  claim every owner: Text { result.timer_count(owner) == original.timer_count(owner) }
+
+  var state = State()
+  for at, row in rows {
+    invariant state.is_described_by(rows[..at])
+
+    state.restore(row)
+  }
+
+  prove every key: Key { state.holds(key) == original.holds(key) }
+  prove every key: Key { state.ids_in_use.has(key) == original.ids_in_use.has(key) }
+  prove every owner: Text { state.timer_count(owner) == original.timer_count(owner) } by {
+    same_keys_give_same_count(state.ids_in_use, original.ids_in_use, owner)
+  }
+
+  state
+}
