@@ -1,7 +1,7 @@
 // Runs commands on the State one at a time. Each is on disk before its caller gets an answer, and a
 // restart runs them again. A query only sees what's on disk, so no batch is sent that a crash could
 // undo, and then make again with other timers.
-part promises
+part privacy, promises
 
 import bytes { Bytes }
 import error
@@ -77,6 +77,11 @@ fn apply(edit state: State, command: Command) -> Outcome {
   claim every owner: Text {
     state.timer_count(owner)
       == (old state).timer_count(owner) + quota_taken(old state, command, owner)
+  }
+
+  // A client's command leaves all that belongs to the others as it was.
+  claim every owner: Text {
+    if sender_of(command) is some(sender) and sender != owner { agree_for(old state, state, owner) }
   }
 
   // Each client that has a new batch is woken.
