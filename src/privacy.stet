@@ -5,7 +5,7 @@
 part of engine
 
 // The client whose command this is. A tick is nobody's.
-spec fn sender_of(command: Command) -> Text? {
+pub spec fn sender_of(command: Command) -> Text? {
   match command {
     :set(key, _, _, _) | :cancel(key) => key.owner
     :acknowledge(owner, _) => owner

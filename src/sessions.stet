@@ -11,11 +11,12 @@ pub type Counts { sign_ins: Map<Text, Int> = Map() }
 
 pub fn new() -> Counts { Counts {} }
 
-pub fn Counts.begin(edit self, owner: Str, max_timers: Size) -> Session {
+// Returns the new session's number.
+pub fn Counts.begin(edit self, owner: Str) -> Int {
   number = (@sign_ins.get(owner) else 0) + 1
   @sign_ins[owner] = number
   engine.news_for(owner).wake_all()  // so that an older connection notices
-  Session { owner, number, max_timers }
+  number
 }
 
 pub fn Counts.is_replaced(self, session: Session) -> Bool {

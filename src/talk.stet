@@ -21,7 +21,22 @@ pub const options: listener.Options = listener.Options {
 // Who may sign in, and how many timers each of them may have.
 pub data Access { tokens: config.Tokens, max_timers: Size }
 
+spec fn is_signed_in_as(owner: Str) -> Bool {
+  any auth_throttle.verify_token_text(_, _, _) returned :valid(name) { name == owner }
+}
+
 pub fn handle_connection(edit connection: listener.Connection, access: Access) {
+  // A connection only reads and changes what belongs to the client whose token it was sent.
+  claim before engine.pending_after(owner, _) { is_signed_in_as(owner) }
+  claim before engine.batches_after(owner, _) { is_signed_in_as(owner) }
+  claim before engine.execute_all(commands) {
+    every command in commands {
+      engine.sender_of(command) is some(owner) and is_signed_in_as(owner)
+    }
+  }
+
+  claim never uses Engine except [engine.pending_after, engine.batches_after, engine.execute_all]
+
   {
     session = sign_in(edit connection, access)
     connection.idle_timeout = forever  // A client may only listen. TCP keepalive drops a dead one.
@@ -42,7 +57,7 @@ fn sign_in(edit connection: listener.Connection, access: Access) -> Session {
     :try_later => fail Goodbye.unavailable
   }
 
-  session = Sessions.begin(name, access.max_timers)
+  session = Session { owner: name, number: Sessions.begin(name), max_timers: access.max_timers }
   connection.send("OK\n")
   session
 }
@@ -116,6 +131,8 @@ fn run_changes(edit connection: listener.Connection, session: Session, first: Ch
 
   var commands: List<Command> = [command_for(session, first)]
   while commands.size < engine.page_size and take_buffered_change(edit connection) is some(change) {
+    invariant every command in commands { engine.sender_of(command) == session.owner }
+
     commands.push(command_for(session, change))
   }
 
