@@ -419,6 +419,130 @@ test "requests that are sent together are run and answered in order" {
   })
 }
 
+// ## Each client against a model of its own
+// A client's model is told only of that client's requests and of the time. So if any reply or batch
+// depended on another client's timers, it would differ from the model's.
+
+type Who = ann | bob
+type Label = a | b | c
+type HoursAhead = Int where 0 <= it <= 1
+type BatchNumber = Int where 1 <= it <= 3
+
+type Action =
+  | set(Who, Label, HoursAhead)
+  | cancel(Who, Label)
+  | acknowledge(Who, BatchNumber)
+  | reconnect(Who)
+  | pass_an_hour
+  | restart(Outage)
+
+type Actions = List<Action> where it.size <= 20
+
+const model_quota = 2
+const hour_ms = 3_600_000
+
+data Alarm { id: Text, deadline: Int, payload: Text, batch: Int? = none }
+
+fn Alarm.line(self, verb: Str) -> Text { "{verb} {@id} {@deadline} {@payload}\n" }
+
+// The alarms are in the order in which they were set. Each method returns what the client is sent.
+type Model { alarms: List<Alarm> = [], batch_count: Int = 0 }
+
+fn Model.set(edit self, alarm: Alarm) -> Text {
+  if @alarms.any(other => other.id == alarm.id) { return "ERR exists\n" }
+  if @alarms.size == model_quota { return "ERR quota\n" }
+  @alarms.push(alarm)
+  "OK\n"
+}
+
+fn Model.cancel(edit self, id: Str) -> Text {
+  index = @alarms.find_where(alarm => alarm.id == id) else return "ERR unknown\n"
+  if @alarms[index].batch is not none { return "ERR fired\n" }
+  _ = @alarms.remove(index)
+  "OK\n"
+}
+
+fn Model.acknowledge(edit self, number: Int) -> Text {
+  if number > @batch_count { return "ERR unknown\n" }
+  @alarms.retain(alarm => alarm.batch != number)
+  "OK\n"
+}
+
+fn Model.list(self) -> Text {
+  pending = @alarms.filter(alarm => alarm.batch is none).sorted_by(alarm => alarm.id[..])
+  pending.map(alarm => alarm.line("PENDING")).join("") + "OK\n"
+}
+
+fn Model.batch(self, number: Int) -> Text {
+  fired = @alarms.filter(alarm => alarm.batch == number).sorted_by(alarm => alarm.deadline)
+  if fired.is_empty() { return "" }
+  "BATCH {number} {fired.size}\n" + fired.map(alarm => alarm.line("FIRED")).join("")
+}
+
+fn Model.sign_in(self) -> Text {
+  "OK\n" + List.filled_by(@batch_count, i => @batch(i + 1)).join("")
+}
+
+fn Model.tick(edit self, time: Int) -> Text {
+  number = @batch_count + 1
+  for edit alarm in @alarms {
+    if alarm.batch is none and alarm.deadline <= time {
+      alarm.batch = number
+      @batch_count = number
+    }
+  }
+
+  @batch(number)
+}
+
+fn reconnect(who: Who) -> Text {
+  close(who.name)
+  send(who.name, hello(who.name))
+}
+
+// Runs the actions on the server and on the models, and compares all that both clients are sent.
+fn compare_with_models(actions: [Action]) {
+  with_server(max_timers: "2", () => {
+    for who in Who.all { sign_in(who.name) }
+    var models = [Model {}, Model {}], hour_began = now()
+    for index, action in actions {
+      match action {
+        :set(who, label, hours) => {
+          // Half past the hour is far from any time at which a request is made.
+          deadline = hour_began + hours * hour_ms + hour_ms / 2
+          alarm = Alarm { id: label.name, deadline, payload: "step {index}" }
+          expect send(who.name, alarm.line("SET")) == models[Int(who)].set(alarm)
+        }
+        :cancel(who, label) =>
+          expect send(who.name, "CANCEL {label.name}\n") == models[Int(who)].cancel(label.name)
+        :acknowledge(who, number) =>
+          expect send(who.name, "ACK {number}\n") == models[Int(who)].acknowledge(number)
+        :reconnect(who) => expect reconnect(who) == models[Int(who)].sign_in()
+        :pass_an_hour => {
+          move_clock(1h)
+          hour_began += hour_ms
+          wait(2s)
+          for who in Who.all {
+            expect receive(who.name) == models[Int(who)].tick(hour_began)
+          }
+        }
+        :restart(outage) => {
+          restart(outage)
+          for who in Who.all { expect reconnect(who) == models[Int(who)].sign_in() }
+        }
+      }
+
+      for who in Who.all { expect send(who.name, "LIST\n") == models[Int(who)].list() }
+    }
+  })
+}
+
+test "each client is sent just what its own requests call for" (actions: Actions) {
+  // Both begin with a batch, and with ids in common, so that later actions have more to act on.
+  opening: List<Action> = [:set(:ann, :a, 0), :set(:bob, :a, 0), :set(:bob, :b, 1), :pass_an_hour]
+  compare_with_models(opening + actions)
+}
+
 // ## Failures
 // Each of these runs many times, with a different fault inside `simulate`: a crash, a power loss, a
 // full disk, a failed sync or a jump of the clock, at each write and sync in turn.

@@ -36,6 +36,14 @@ test "a SET with a bad part is invalid" {
 
 expect parse_request(concat(["SET tea 5 ", [0xff]])) == :invalid
 
+test "a timer is sent back just as it was set" (id: Id, deadline: Deadline, payload: Payload) {
+  fields = if payload.is_empty() { "{id} {deadline}" } else { "{id} {deadline} {payload}" }
+  expect parse_request("SET {fields}") == :change(:set(id, deadline, payload))
+
+  set = Timer { key: timer.Key { owner: "ann", id }, deadline, serial: 7, payload }
+  expect fired_line(set) == "FIRED {fields}\n" and pending_line(set) == "PENDING {fields}\n"
+}
+
 test "no line makes the parser panic" (verb: Bool, rest: List<u8>) {
   _ = parse_request(concat([if verb { "SET " } else { "" }, rest]))
 }
