@@ -56,6 +56,16 @@ test "a line that isn't a request closes the connection, and the lines after it 
   })
 }
 
+test "a connection that's silent for a minute before HELLO or inside a line is closed" {
+  is_signed_in = each(false, true)
+  with_server(() => {
+    if is_signed_in { sign_in("ann") }
+    expect write_bytes("ann", if is_signed_in { "SET tea" } else { "" }, 59s).bytes() == ""
+    reply = write_bytes("ann", "", 2s)
+    expect reply.bytes() == "BYE idle\n" and reply.is_closed()
+  })
+}
+
 test "a shutdown doesn't wait for an idle client" {
   with_server(() => {
     sign_in("ann")
@@ -235,6 +245,17 @@ test "a client that reconnects is sent just the batches that it didn't acknowled
 
     sign_in("ann/3")
     _ = fire("ann/3", "a", 4)
+  })
+}
+
+test "half a request doesn't hold up a client's batches" {
+  with_server(() => {
+    sign_in("ann")
+    at = now() + 3_000
+    expect send("ann", "SET tea {at}\nSET egg {at + 3_000}\nLI") == "OK\nOK\n"
+    expect next_push("ann") == "BATCH 1 1\nFIRED tea {at}\n"
+    expect next_push("ann") == "BATCH 2 1\nFIRED egg {at + 3_000}\n"
+    expect send("ann", "ST\n") == "OK\n"
   })
 }
 

@@ -78,11 +78,16 @@ fn converse(edit connection: listener.Connection, session: Session) {
 
       if batches.is_empty() {
         answer_until_woken(edit connection, session, news, watch)
-      } else if connection.wait_for_input_or(news, 0s, () => false) is :input {
-        respond(edit connection, session, connection.read_line(protocol.max_line_size))
+      } else if read_line_if_arrived(edit connection, news) is some(line) {
+        respond(edit connection, session, line)
       }
     })
   }
+}
+
+// It doesn't wait for the rest of a line, since that would hold up the client's batches.
+fn read_line_if_arrived(edit connection: listener.Connection, news: tasks.Notify) -> List<u8>? {
+  connection.read_line_or(protocol.max_line_size, news, () => true)
 }
 
 fn send_batch(edit connection: listener.Connection, session: Session, batch: Batch) {

@@ -57,14 +57,15 @@ test "no timer arrives before its deadline, or more than a tick after it" {
 test "a client that's slow to read a stream of batches can still cancel a timer in time" {
   start = Clock.now().ms()
   payload = "p".repeat(4_000)
+  (first_part, last_part) = each(("", "CANCEL last\n"), ("CANCEL la", "st\n"))
 
   // These fall due over ten seconds, and take the client about twice that to read.
   stream = List.filled_by(500, i => "SET {i} {start + 2_000 + 20 * i} {payload}\n").join("")
   script = [
     dial(500),
-    test_peers.send(0, "{hello}{stream}SET last {start + 11_000}\n"),
+    test_peers.send(0, "{hello}{stream}SET last {start + 11_000}\n{first_part}"),
     Step { after_ms: 1_000, action: :limit_reads(limit: 10_000, every: 100) },
-    test_peers.send(4_000, "CANCEL last\n"),
+    test_peers.send(4_000, last_part),
   ]
 
   var fired = List<Text>(), ok_count = 0
