@@ -40,17 +40,7 @@ pub fn Ids.remove_all(edit self, timers: [Timer]) {
     @count(owner) == (old self).count(owner) - timers.count(timer => timer.key.owner == owner)
   }
 
-  for at, timer in timers {
-    invariant every key: Key {
-      @has(key) == ((old self).has(key) and not has_key(timers[..at], key))
-    }
-
-    invariant every owner: Text {
-      @count(owner) == (old self).count(owner) - timers[..at].count(done => done.key.owner == owner)
-    }
-
-    @remove(timer.key)
-  }
+  for timer in timers { @remove(timer.key) }
 }
 
 pub proof fn same_keys_give_same_count(a: Ids, b: Ids, owner: Text) {
@@ -70,10 +60,5 @@ proof fn no_more_keys_give_no_higher_count(a: Ids, b: Ids, owner: Text) {
 
   if a.by_owner.get(owner) is some(ours) {
     prove every id in ours { a.has(Key { owner, id }) and b.has(Key { owner, id }) }
-    if b.by_owner.get(owner) is some(theirs) {
-      pigeonhole(ours.keys(), id => id, theirs.keys())
-    } else {
-      prove ours.size == 0 or ours.has(ours.keys()[0])
-    }
   }
 }

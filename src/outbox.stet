@@ -89,7 +89,6 @@ pub fn Outbox.page(self, after: Int, limit: Size) -> List<Batch> {
     invariant page.size <= entries.size and identical(_rest.entries(), entries[page.size..])
     invariant every i in 0..page.size { page[i] == entries[i].value }
     invariant timer_count == total_timers(page)
-    invariant every i in 0..page.size { total_timers(page[..i]) < limit }
 
     if timer_count >= limit { break }
     page.push(entry.value)

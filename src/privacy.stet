@@ -44,7 +44,6 @@ pub proof fn lists_reveal_nothing(
   lists_start_alike(a, b, owner, after, ours, theirs, min(ours.size, theirs.size))
   if ours.size < theirs.size { prove a.pending(theirs[ours.size].key) == theirs[ours.size] }
   if theirs.size < ours.size { prove b.pending(ours[theirs.size].key) == ours[theirs.size] }
-  prove ours.size == theirs.size
 }
 
 pub proof fn batches_reveal_nothing(
@@ -69,8 +68,6 @@ pub proof fn batches_reveal_nothing(
     prove ours[..theirs.size] == theirs
       and b.batch(owner, ours[theirs.size].number) == ours[theirs.size]
   }
-
-  prove ours.size == theirs.size
 }
 
 // If two pages first differed at some place, one would have skipped the other's item there.
@@ -92,9 +89,6 @@ proof fn lists_start_alike(
     last = count - 1
     lists_start_alike(a, b, owner, after, ours, theirs, last)
     prove b.pending(ours[last].key) == ours[last] and a.pending(theirs[last].key) == theirs[last]
-    prove not ours[last].key.id < theirs[last].key.id
-    prove not theirs[last].key.id < ours[last].key.id
-    prove ours[last].key == theirs[last].key
   }
 }
 
@@ -116,6 +110,8 @@ proof fn batches_start_alike(
     batches_start_alike(a, b, owner, after, ours, theirs, last)
     prove b.batch(owner, ours[last].number) == ours[last]
       and a.batch(owner, theirs[last].number) == theirs[last]
+
+    // Neither page can have skipped the other's batch.
     prove not ours[last].number < theirs[last].number
     prove not theirs[last].number < ours[last].number
   }
