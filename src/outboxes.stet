@@ -34,7 +34,7 @@ pub spec fn Outboxes.batch(self, owner: Str, number: Int) -> Batch? {
   batch_in(@by_owner, owner, number)
 }
 
-// A batch's timers, or none if there's no such batch.
+// A batch's timers. The list is empty if there's no such batch.
 pub spec fn Outboxes.timers(self, owner: Str, number: Int) -> [Timer] {
   timers_in(@by_owner, owner, number)
 }

@@ -80,21 +80,23 @@ spec fn has_gained(before: [Row], after: [Row], owner: Str, number: Int, timers:
 
 // ## The round trip
 
-// Loads the rows that `save_rows` gave for `original`, as a restart does.
-pub fn reload(original: State, rows: [Row]) -> State {
-  proved require original.is_described_by(rows)
+spec fn State.holds_the_same_as(self, original: State) -> Bool {
+  (every key: Key {
+    @pending(key) == original.pending(key) and @holds(key) == original.holds(key)
+  })
+    and every owner: Text {
+      @last_number(owner) == original.last_number(owner)
+        and @timer_count(owner) == original.timer_count(owner)
+        and every number: Int { @batch(owner, number) == original.batch(owner, number) }
+    }
+}
 
+// Loads a snapshot's rows as a restart does. `save_rows` claims that its rows describe its State.
+pub fn reload(rows: [Row]) -> State {
   // **Restarts.** Every timer, batch and number comes back as it was, and nothing else does.
-  claim every key: Key {
-    result.pending(key) == original.pending(key) and result.holds(key) == original.holds(key)
+  claim every original: State {
+    if original.is_described_by(rows) { result.holds_the_same_as(original) }
   }
-
-  claim every owner: Text {
-    result.last_number(owner) == original.last_number(owner)
-      and every number: Int { result.batch(owner, number) == original.batch(owner, number) }
-  }
-
-  claim every owner: Text { result.timer_count(owner) == original.timer_count(owner) }
 
   var state = State()
   for at, row in rows {
@@ -103,11 +105,22 @@ pub fn reload(original: State, rows: [Row]) -> State {
     state.restore(row)
   }
 
-  prove every key: Key { state.holds(key) == original.holds(key) }
-  prove every key: Key { state.ids_in_use.has(key) == original.ids_in_use.has(key) }
-  prove every owner: Text { state.timer_count(owner) == original.timer_count(owner) } by {
-    same_keys_give_same_count(state.ids_in_use, original.ids_in_use, owner)
+  prove every original: State {
+    if original.is_described_by(rows) { state.holds_the_same_as(original) }
+  } by {
+    rows_describe_one_state(rows, state, original)
   }
 
   state
+}
+
+proof fn rows_describe_one_state(rows: [Row], a: State, b: State) {
+  require a.is_described_by(rows) and b.is_described_by(rows)
+  claim a.holds_the_same_as(b)
+
+  prove every key: Key { a.holds(key) == b.holds(key) }
+  prove every key: Key { a.ids_in_use.has(key) == b.ids_in_use.has(key) }
+  prove every owner: Text { a.timer_count(owner) == b.timer_count(owner) } by {
+    same_keys_give_same_count(a.ids_in_use, b.ids_in_use, owner)
+  }
 }
