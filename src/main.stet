@@ -15,6 +15,9 @@ import ./sessions { Sessions }
 import ./talk
 import ./ticker
 
+// Only the ticker fires timers, and it's proved to go by the clock.
+claim never uses engine.tick except [ticker.tick]
+
 type Period = Duration where it >= 1ms
 
 data Options is cli.Cli {

@@ -1,3 +1,5 @@
+import sim
+import tasks
 import server/state_machine { InRows }
 
 const quota = 10
@@ -61,6 +63,14 @@ test "a snapshot keeps the order of equal deadlines, and no batch number is used
   state.set(ann("a"), 30, "", quota)
   _ = state.tick(30)
   expect state.batches("ann") == "1: z y; 3: c b a"
+}
+
+test "a snapshot that has a timer twice, or a batch below 1, isn't loaded" {
+  tea = Timer { key: ann("tea"), deadline: 10, serial: 0, payload: "" }
+  egg = Timer { ..tea, key: ann("egg") }
+  row = each(Row.pending(tea), Row.fired(1, tea), Row.fired(0, egg))
+  sim.allow_panics(1)
+  expect tasks.isolated(() => reload([:pending(tea), row])) fails tasks.StopReport { .. }
 }
 
 // ## A plain model, written from the spec
