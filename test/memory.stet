@@ -5,11 +5,13 @@
 import exec
 import net
 import settings
+import tasks
 import server/listener { Connection }
 
 const token: Literal = "0123456789abcdef"
+const all_names: List<Text> = ["a", "b", "c", "d", "e", "f"]
 const far = 4_000_000_000_000
-const group_size = 200
+const group_size = 100
 
 fn read_line(edit client: Connection) -> Text { client.read_line(8_192).utf8_lossy() }
 
@@ -20,87 +22,106 @@ fn expect_lines(edit client: Connection, lines: [Str]) {
   }
 }
 
-// Sets timers until one is refused.
-fn fill_memory(edit client: Connection, deadline: Int, payload: Str) {
-  for first in 0..100_000 by group_size {
-    client.send(List.filled_by(group_size, i => "SET {first + i} {deadline} {payload}\n").join(""))
-    var is_full = false
-    for _ in 0..group_size {
-      match read_line(edit client) {
-        "OK" => {}
-        "ERR unavailable" => is_full = true
-        else => panic("a SET got the wrong reply")
-      }
-    }
-
-    if is_full { return }
-  }
-
-  panic("the memory never filled")
-}
-
-// Starts the server with that much memory, signs in, runs `stage`, and then stops the server.
-fn run_stage(
-  folder: Str,
-  memory: Setting,
-  tick: Str,
-  stage: fn(edit Connection) fails listener.EndReason,
-) {
+// Starts the server with that much memory, runs `stage`, and then stops the server.
+fn run_stage<E>(folder: Str, memory: Setting, tick: Str, stage: fn() fails E) {
   program = Env.get("PROGRAM") else panic("PROGRAM isn't set")
-  port = settings.port("PORT") else panic("PORT isn't set")
   command =
-    exec.any_program(program, ["--listen", "127.0.0.1:{port}", "--data", folder, "--tick", tick])
+    exec.any_program(program, ["--listen", "127.0.0.1:{port()}", "--data", folder, "--tick", tick])
   start = exec.Start {
     output: :pipe,
     error: :inherit,
     settings: [
-      exec.EnvVar { name: "TOKENS", value: "ann:{token}" },
+      exec.EnvVar {
+        name: "TOKENS",
+        value: "a:a{token},b:b{token},c:c{token},d:d{token},e:e{token},f:f{token}",
+      },
       exec.EnvVar { name: "STET_MEMORY", value: memory },
     ],
   }
 
   :started(server) = exec.start(command, start) else panic("the server didn't start")
   if Exec.stream(server, :output)?.next() is none { panic("the server didn't start") }
-
-  socket = net.connect("127.0.0.1", port)
-  var client = listener.wrap_outgoing(socket.id(), 1m)
-  client.send("HELLO {token}\n")
-  expect_lines(edit client, ["OK"])
-  stage(edit client)
-
+  stage()
   if exec.stop(server, :term, 60s) is not :exited(0) { panic("the server didn't stop cleanly") }
 }
 
+fn port() -> net.Port { settings.port("PORT") else panic("PORT isn't set") }
+
+fn as_client<R: Owned>(name: Str, talk: fn(edit Connection) -> R fails listener.EndReason) -> R {
+  socket = net.connect("127.0.0.1", port())
+  var client = listener.wrap_outgoing(socket.id(), 1m)
+  client.send("HELLO {name}{token}\n")
+  expect_lines(edit client, ["OK"])
+  talk(edit client)
+}
+
+// Sets timers until one is refused, and returns the ids of those that were set, in order.
+fn fill_memory(edit client: Connection, deadline: Int, payload: Str) -> List<Text> {
+  var set = List<Text>()
+  for first in 0..100_000 by group_size {
+    ids = List.filled_by(group_size, i => (first + i).zero_pad(64))
+    client.send(ids.map(id => "SET {id} {deadline} {payload}\n").join(""))
+    for id in ids {
+      match read_line(edit client) {
+        "OK" => set.push(id)
+        "ERR unavailable" => {}
+        else => panic("a SET got the wrong reply")
+      }
+    }
+
+    if set.size < first + group_size { return set }
+  }
+
+  panic("the memory never filled")
+}
+
 fn only_set_is_refused() {
-  run_stage("refusals", "64M", "24h", client => {
+  run_stage("refusals", "64M", "24h", () => as_client("a", client => {
     client.send("SET tea 1\nSET egg {far}\n")
     expect_lines(edit client, ["OK", "OK"])
-    fill_memory(edit client, far, "p".repeat(1_000))
-  })
+    _ = fill_memory(edit client, far, "p".repeat(1_000))
+  }))
 
   // A server that has just filled up gets some room back as it frees its buffers. With a slightly
   // lower limit, it's short of memory throughout.
-  run_stage("refusals", "60M", "100ms", client => {
+  run_stage("refusals", "60M", "100ms", () => as_client("a", client => {
     expect_lines(edit client, ["BATCH 1 1", "FIRED tea 1"])
     client.send("SET more {far}\nACK 1\nCANCEL egg\nSET more {far}\n")
     expect_lines(edit client, ["ERR unavailable", "OK", "OK", "ERR unavailable"])
-  })
+  }))
 }
 
-fn a_batch_that_fills_the_memory_is_sent() {
-  run_stage("batch", "32M", "24h", client => fill_memory(edit client, 1, "p".repeat(4_096)))
-  run_stage("batch", "30M", "100ms", client => {
-    count = read_line(edit client).strip_prefix("BATCH 1 ")?.to_int() else panic("no batch came")
-    for _ in 0..count {
-      if not read_line(edit client).starts_with("FIRED ") { panic("the batch was cut short") }
-    }
+// The clients fill the memory together, then all list their timers, and then all take their
+// batches.
+fn every_timer_is_listed_and_sent(names: [Text], payload_size: Size) {
+  folder = "{names.size}-{payload_size}"
+  payload = "p".repeat(payload_size)
+  var ids = List<List<Text>>()
+  run_stage(folder, "32M", "24h", () => {
+    ids = tasks.map(names, name => as_client(name, client => fill_memory(edit client, 1, payload)))
+  })
 
-    client.send("ACK 1\n")
-    expect_lines(edit client, ["OK"])
+  run_stage(folder, "30M", "24h", () => {
+    _ = tasks.map_index(names.size, i => as_client(names[i], client => {
+      client.send("LIST\n")
+      for id in ids[i] { expect_lines(edit client, ["PENDING {id} 1 {payload}"]) }
+      expect_lines(edit client, ["OK"])
+    }))
+  })
+
+  run_stage(folder, "30M", "100ms", () => {
+    _ = tasks.map_index(names.size, i => as_client(names[i], client => {
+      expect_lines(edit client, ["BATCH 1 {ids[i].size}"])
+      for id in ids[i] { expect_lines(edit client, ["FIRED {id} 1 {payload}"]) }
+      client.send("ACK 1\n")
+      expect_lines(edit client, ["OK"])
+    }))
   })
 }
 
 fn main() {
   only_set_is_refused()
-  a_batch_that_fills_the_memory_is_sent()
+  for names in [all_names[..1], all_names[..]] {
+    for payload_size in [1, 1_000, 4_096] { every_timer_is_listed_and_sent(names, payload_size) }
+  }
 }
