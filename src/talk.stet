@@ -18,6 +18,10 @@ pub const options: listener.Options = listener.Options {
   limits: tasks.Limits { cpu: :per_slice(10s), memory: 16 << 20 },
 }
 
+// When memory is short, the server stops a connection that needs much of it. So timers are written
+// a few at a time, which is about 64 KB of the largest.
+pub const timers_per_write = 16
+
 // Who may sign in, and how many timers each of them may have.
 pub data Access { tokens: config.Tokens, max_timers: Size }
 
@@ -92,7 +96,7 @@ fn read_line_if_arrived(edit connection: listener.Connection, news: tasks.Notify
 
 fn send_batch(edit connection: listener.Connection, session: Session, batch: Batch) {
   connection.send(protocol.batch_line(batch))
-  for timers in batch.timers.value.chunks(engine.page_size) {
+  for timers in batch.timers.value.chunks(timers_per_write) {
     check_not_replaced(session)  // A slow client can take a long time over one batch.
     connection.send(timers.map(timer => protocol.fired_line(timer)).join(""))
   }
@@ -198,7 +202,10 @@ fn send_pending(edit connection: listener.Connection, owner: Str) {
       return connection.send("ERR unavailable\n")
     }
 
-    connection.send(page.map(timer => protocol.pending_line(timer)).join(""))
+    for timers in page.chunks(timers_per_write) {
+      connection.send(timers.map(timer => protocol.pending_line(timer)).join(""))
+    }
+
     if page.size < engine.page_size { return connection.send("OK\n") }
     last_id = page[page.size - 1].key.id
   }

@@ -96,7 +96,7 @@ test "a client that's slow to read a stream of batches can still cancel a timer 
 // replaced. The new one then lists its timers.
 fn replace_stuck_connection(count: Int, request: Str) -> (List<Text>, List<Text>) {
   deadline = Clock.now().ms() + 2_000
-  sets = List.filled_by(count, i => "SET {i} {deadline} {"p".repeat(1_000)}\n").join("")
+  sets = List.filled_by(count, i => "SET {i} {deadline} {"p".repeat(4_096)}\n").join("")
   stuck = [
     dial(500),
     test_peers.send(0, "{hello}{sets}SET egg 4000000000000\n"),
@@ -126,15 +126,15 @@ fn replace_stuck_connection(count: Int, request: Str) -> (List<Text>, List<Text>
 fn fired_count(lines: [Text]) -> Int { lines.count(line => line.starts_with("FIRED ")) }
 
 test "a replaced connection isn't sent the rest of its batch, so only the new one can act on it" {
-  count = engine.page_size + 1
+  count = timers_per_write + 1
   (old_lines, new_lines) = replace_stuck_connection(count, "")
-  expect fired_count(old_lines) == engine.page_size and old_lines.last() == "BYE replaced"
+  expect fired_count(old_lines) == timers_per_write and old_lines.last() == "BYE replaced"
   expect fired_count(new_lines) == count
 }
 
 test "a request that was waiting on a replaced connection isn't run" {
-  (old_lines, new_lines) = replace_stuck_connection(engine.page_size, "CANCEL egg\n")
-  expect fired_count(old_lines) == engine.page_size and old_lines.last() == "BYE replaced"
+  (old_lines, new_lines) = replace_stuck_connection(timers_per_write, "CANCEL egg\n")
+  expect fired_count(old_lines) == timers_per_write and old_lines.last() == "BYE replaced"
   expect new_lines.has("PENDING egg 4000000000000")
 }
 
