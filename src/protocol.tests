@@ -40,7 +40,13 @@ test "a timer is sent back just as it was set" (id: Id, deadline: Deadline, payl
   fields = if payload.is_empty() { "{id} {deadline}" } else { "{id} {deadline} {payload}" }
   expect parse_request("SET {fields}") == :change(:set(id, deadline, payload))
 
-  set = Timer { key: timer.Key { owner: "ann", id }, deadline, serial: 7, payload }
+  set = Timer {
+    key: timer.Key { owner: "ann", id },
+    deadline,
+    serial: 7,
+    payload: Frozen.of(Text(payload)),
+  }
+
   expect fired_line(set) == "FIRED {fields}\n" and pending_line(set) == "PENDING {fields}\n"
 }
 

@@ -55,7 +55,7 @@ pub fn Schedule.add(edit self, key: Key, deadline: Deadline, payload: Str) -> Bo
   }
 
   if @pending.has(key) { return false }
-  @restore(Timer { key, deadline, serial: @next_serial, payload })
+  @restore(Timer { key, deadline, serial: @next_serial, payload: Frozen.of(Text(payload)) })
   true
 }
 

@@ -66,7 +66,7 @@ test "a snapshot keeps the order of equal deadlines, and no batch number is used
 }
 
 test "a snapshot that has a timer twice, or a batch below 1, isn't loaded" {
-  tea = Timer { key: ann("tea"), deadline: 10, serial: 0, payload: "" }
+  tea = Timer { key: ann("tea"), deadline: 10, serial: 0, payload: Frozen.of("") }
   egg = Timer { ..tea, key: ann("egg") }
   row = each(Row.pending(tea), Row.fired(1, tea), Row.fired(0, egg))
   sim.allow_panics(1)

@@ -20,8 +20,8 @@ pub Key is Ordered
 pub data Timer {
   key: Key,
   deadline: Deadline,
-  serial: Int,  // A timer that was set later has a higher one.
-  payload: Text,
+  serial: Int,            // A timer that was set later has a higher one.
+  payload: Frozen<Text>,  // so that a page of timers is listed without a copy of their payloads
 }
 
 pub Timer is Bytes
