@@ -89,7 +89,7 @@ test "a client that's slow to read a stream of batches can still cancel a timer 
   expect ok_count == 503
 }
 
-// ## A connection that's replaced while it's stuck in a batch
+// ## A connection that's replaced while it's stuck
 
 // Returns the lines that are sent to a client's old and new connections. The old one stops reading
 // before its `count` large timers fire, sends `request`, and only reads on once it has been
@@ -104,13 +104,20 @@ fn replace_stuck_connection(count: Int, request: Str) -> (List<Text>, List<Text>
     test_peers.send(1_000, request),
     Step { after_ms: 1_000, action: :limit_reads(limit: 1_000_000, every: 1) },
   ]
+
+  replace_connection(stuck)
+}
+
+// Returns the lines that are sent to an old connection that follows `script`, and to a new one that
+// signs in at three seconds, and lists its timers at five.
+fn replace_connection(script: List<Step>) -> (List<Text>, List<Text>) {
   fresh = [dial(3_000), test_peers.send(0, hello), test_peers.send(2_000, "LIST\n")]
 
   var old_lines = List<Text>(), new_lines = List<Text>()
   outcome = with_peers(
     6s,
     [],
-    [Client { name: "old", steps: stuck }, Client { name: "new", steps: fresh }],
+    [Client { name: "old", steps: script }, Client { name: "new", steps: fresh }],
     (event, received) => {
       edit lines = if event.peer == "old" { old_lines } else { new_lines }
       while next_line(edit received) is some(line) { lines.push(line) }
@@ -136,6 +143,37 @@ test "a request that was waiting on a replaced connection isn't run" {
   (old_lines, new_lines) = replace_stuck_connection(timers_per_write, "CANCEL egg\n")
   expect fired_count(old_lines) == timers_per_write and old_lines.last() == "BYE replaced"
   expect new_lines.has("PENDING egg 4000000000000")
+}
+
+test "a replaced connection isn't sent the rest of its list" {
+  sets = List.filled_by(100, i => "SET {i} 4000000000000 {"p".repeat(4_096)}\n").join("")
+  stuck = [
+    dial(500),
+    test_peers.send(0, hello + sets),
+    Step { after_ms: 1_000, action: :limit_reads(limit: 0, every: 100) },
+    test_peers.send(1_000, "LIST\n"),
+    Step { after_ms: 1_000, action: :limit_reads(limit: 1_000_000, every: 1) },
+  ]
+
+  (old_lines, _) = replace_connection(stuck)
+  expect old_lines.count(line => line.starts_with("PENDING ")) == timers_per_write
+  expect old_lines.last() == "BYE replaced"
+}
+
+// The server has to let go of the batch, which stops counting toward the quota at its ACK.
+test "a replaced connection that's stuck in a batch is dropped" {
+  deadline = Clock.now().ms() + 2_000
+  sets = List.filled_by(100, i => "SET {i} {deadline} {"p".repeat(4_096)}\n").join("")
+  stuck = [
+    dial(500),
+    test_peers.send(0, hello + sets),
+    Step { after_ms: 1_000, action: :limit_reads(limit: 0, every: 100) },
+    Step { after_ms: 3_000, action: :limit_reads(limit: 1_000_000, every: 1) },
+  ]
+
+  // If the server had waited for it, it would get the rest of a write, and a goodbye.
+  (old_lines, _) = replace_connection(stuck)
+  expect fired_count(old_lines) < timers_per_write and old_lines.last() != "BYE replaced"
 }
 
 // ## A client that keeps dropping its connection
