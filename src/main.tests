@@ -375,6 +375,21 @@ test "a client's new connection replaces its old one" {
   })
 }
 
+test "a connection that's replaced while it waits for a slow disk is told so" {
+  requests = each("", "LIST\n", "SET egg {far}\n")
+  with_server(() => {
+    sign_in("ann")
+    sign_in("bob")
+    set_disk_fault(:slow(4s))
+    _ = write_bytes("bob", "SET bus {far}\n", 10ms)
+    _ = write_bytes("ann", requests, 10ms)
+    sign_in("ann/2")
+
+    farewell = write_bytes_until("ann", "", 1m, reply => reply.is_closed())
+    expect farewell.bytes() == "BYE replaced\n"
+  })
+}
+
 test "a batch whose ACK was confirmed isn't sent to a connection that was opening meanwhile" {
   with_server(() => {
     sign_in("ann")

@@ -176,6 +176,53 @@ test "a replaced connection that's stuck in a batch is dropped" {
   expect fired_count(old_lines) < timers_per_write and old_lines.last() != "BYE replaced"
 }
 
+type Errand = list | fire | bad_set | half_a_line
+type Errands = List<Errand> where it.size <= 4
+type Pace = stalled | slow | fast
+
+// Each of these but the last makes the server send more than a socket holds.
+fn Errand.text(self, index: Int) -> Text {
+  match self {
+    :list => "LIST\n"
+    :fire => List.filled_by(40, i => "SET {index}.{i} 1 {"p".repeat(4_096)}\n").join("")
+    :bad_set => "SET\n".repeat(6_000)
+    :half_a_line => "SET "
+  }
+}
+
+test "whatever it's doing, a replaced connection is closed within a second" (
+  errands: Errands,
+  pace: Pace,
+) {
+  sets = List.filled_by(40, i => "SET {i} 4000000000000 {"p".repeat(4_096)}\n").join("")
+  limit = match pace {
+    :stalled => 0
+    :slow => 1_000
+    :fast => 20_000
+  }
+
+  old_steps = [
+    dial(500),
+    test_peers.send(0, hello + sets),
+    Step { after_ms: 200, action: :limit_reads(limit: limit, every: 100) },
+    test_peers.send(0, List.filled_by(errands.size, i => errands[i].text(i)).join("")),
+  ]
+  new_steps = [dial(1_000), test_peers.send(0, hello)]
+  outcome = with_peers(
+    3s,
+    [],
+    [Client { name: "old", steps: old_steps }, Client { name: "new", steps: new_steps }],
+    (_, received) => {
+      received.clear()
+      []
+    },
+    () => main.main(),
+  )
+
+  on_old = outcome.traffic.filter(event => event.connection == 0 and event.side is :server)
+  expect on_old.any(event => event.kind is :shut_down | :closed | :reset and event.at <= 2_010)
+}
+
 // ## A client that keeps dropping its connection
 
 // All that the client has been told, over all of its connections.
