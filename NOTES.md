@@ -24,5 +24,6 @@
 - Deadlines go by the server's clock at the tick. Setting it back delays pending timers, but doesn't recall a batch. Setting it forward fires them.
 - While the disk is full, nothing fires and nothing can be acknowledged. When memory is short, only SET is refused.
 - Batches keep coming while only part of a request has arrived.
+- A replaced connection gets no more of its batch or LIST than the write that's under way. If it doesn't take that within a second, it's reset with no BYE.
 - A long LIST isn't taken at one instant, so a timer that fires meanwhile may or may not be in it.
 - Timers belong to the name in TOKENS, so a client keeps them when its token changes, or while it has none.

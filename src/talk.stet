@@ -9,7 +9,7 @@ import ./engine { Command, Engine }
 import ./outbox { Batch }
 import ./protocol { Change, Goodbye, Request }
 import ./sessions { Session, Sessions }
-import ./timer { Key }
+import ./timer { Key, Timer }
 
 pub const options: listener.Options = listener.Options {
   read_timeout: 60s,
@@ -20,7 +20,11 @@ pub const options: listener.Options = listener.Options {
 
 // When memory is short, the server stops a connection that needs much of it. So timers are written
 // a few at a time, which is about 64 KB of the largest.
-pub const timers_per_write = 16
+const timers_per_write = 16
+
+// How long a replaced connection may go on waiting, as it does if it isn't being read. It may hold
+// a batch that has been acknowledged, and so counts toward nobody's quota.
+const time_to_leave = 1s
 
 // Who may sign in, and how many timers each of them may have.
 pub data Access { tokens: config.Tokens, max_timers: Size }
@@ -44,7 +48,7 @@ pub fn handle_connection(edit connection: listener.Connection, access: Access) {
   {
     session = sign_in(edit connection, access)
     connection.idle_timeout = forever  // A client may only listen. TCP keepalive drops a dead one.
-    converse(edit connection, session)
+    tasks.cancel_when(() => converse(edit connection, session), () => wait_until_overdue(session))
   } catch Goodbye(goodbye) {
     connection.send(goodbye.line())
   }
@@ -66,6 +70,12 @@ fn sign_in(edit connection: listener.Connection, access: Access) -> Session {
   session
 }
 
+fn wait_until_overdue(session: Session) {
+  if engine.news_for(session.owner).wait_until(() => Sessions.is_replaced(session)) {
+    _ = tasks.sleep(time_to_leave)
+  }
+}
+
 // Takes turns to send a page of batches and to answer requests, so that neither holds up the other.
 fn converse(edit connection: listener.Connection, session: Session) {
   news = engine.news_for(session.owner)
@@ -73,7 +83,11 @@ fn converse(edit connection: listener.Connection, session: Session) {
   loop {
     // The watch begins first, so that it notices a batch that's made just after the look-up.
     news.watch(watch => {
-      batches = engine.batches_after(session.owner, last_sent) catch _ { fail Goodbye.unavailable }
+      batches = engine.batches_after(session.owner, last_sent) catch _ {
+        check_not_replaced(session)  // That may be what ended the wait.
+        fail Goodbye.unavailable
+      }
+
       check_not_replaced(session)
       for batch in batches {
         send_batch(edit connection, session, batch)
@@ -96,12 +110,20 @@ fn read_line_if_arrived(edit connection: listener.Connection, news: tasks.Notify
 
 fn send_batch(edit connection: listener.Connection, session: Session, batch: Batch) {
   connection.send(protocol.batch_line(batch))
-  for timers in batch.timers.value.chunks(timers_per_write) {
-    check_not_replaced(session)  // A slow client can take a long time over one batch.
-    connection.send(timers.map(timer => protocol.fired_line(timer)).join(""))
-  }
-
+  send_timers(edit connection, session, batch.timers.value, protocol.fired_line)
   connection.mark_idle()
+}
+
+fn send_timers(
+  edit connection: listener.Connection,
+  session: Session,
+  timers: [Timer],
+  line_of: fn(Timer) -> Text,
+) {
+  for group in timers.chunks(timers_per_write) {
+    check_not_replaced(session)  // A slow client can take a long time over them.
+    connection.send(group.map(timer => line_of(timer)).join(""))
+  }
 }
 
 fn answer_until_woken(
@@ -125,7 +147,7 @@ fn respond(edit connection: listener.Connection, session: Session, line: [u8]) {
   request = protocol.parse_request(line) else fail Goodbye.syntax
   match request {
     :change(change) => run_changes(edit connection, session, first: change)
-    :list => send_pending(edit connection, session.owner)
+    :list => send_pending(edit connection, session)
     :invalid => connection.send("ERR invalid\n")
   }
 }
@@ -195,17 +217,15 @@ fn reply_line(reply: engine.Reply) -> Text {
   }
 }
 
-fn send_pending(edit connection: listener.Connection, owner: Str) {
+fn send_pending(edit connection: listener.Connection, session: Session) {
   var last_id = ""
   loop {
-    page = engine.pending_after(owner, last_id) catch _ {
+    page = engine.pending_after(session.owner, last_id) catch _ {
+      check_not_replaced(session)  // That may be what ended the wait.
       return connection.send("ERR unavailable\n")
     }
 
-    for timers in page.chunks(timers_per_write) {
-      connection.send(timers.map(timer => protocol.pending_line(timer)).join(""))
-    }
-
+    send_timers(edit connection, session, page, protocol.pending_line)
     if page.size < engine.page_size { return connection.send("OK\n") }
     last_id = page[page.size - 1].key.id
   }

@@ -190,7 +190,7 @@ fn Errand.text(self, index: Int) -> Text {
   }
 }
 
-test "whatever it's doing, a replaced connection is closed within a second" (
+test "whatever it's doing, a replaced connection is given only a second" (
   errands: Errands,
   pace: Pace,
 ) {
@@ -219,8 +219,11 @@ test "whatever it's doing, a replaced connection is closed within a second" (
     () => main.main(),
   )
 
+  // Once it's cut off, the listener discards what the client had sent, and resets it 50 ms later.
   on_old = outcome.traffic.filter(event => event.connection == 0 and event.side is :server)
-  expect on_old.any(event => event.kind is :shut_down | :closed | :reset and event.at <= 2_010)
+  expect on_old.any(
+    event => event.kind is :shut_down | :closed | :reset and event.at <= 2_000 + 200
+  )
 }
 
 // ## A client that keeps dropping its connection
