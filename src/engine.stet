@@ -119,6 +119,10 @@ pub type Reply = state_machine.Reply<Outcome, Refusal, Page>
 
 // Runs the commands in order, with no tick between them, and returns a reply for each.
 pub fn execute_all(commands: [Command]) -> List<Reply> {
+  claim before state_machine.call_all<State, Command, Query, Outcome>(_, calls) {
+    calls.size == commands.size and every i in 0..calls.size { calls[i] == :execute(commands[i]) }
+  }
+
   state_machine.call_all(
     Engine,
     commands.map(command => state_machine.Call<Command, Query>.execute(command)),
@@ -136,6 +140,10 @@ pub fn tick(now: Int) {
 
 // Returns the next page of an owner's pending timers. The first comes after the id "".
 pub fn pending_after(owner: Str, id: Str) -> List<Timer> {
+  claim before state_machine.look_up<State, Command, Query, Outcome>(_, query) {
+    query == :pending(owner, id)
+  }
+
   :pending(timers) =
     state_machine.look_up(Engine, :pending(owner, id)) else panic("the page is of another kind")
   timers
@@ -143,6 +151,10 @@ pub fn pending_after(owner: Str, id: Str) -> List<Timer> {
 
 // Returns the next page of an owner's unacknowledged batches. The first comes after the number 0.
 pub fn batches_after(owner: Str, number: Int) -> List<Batch> {
+  claim before state_machine.look_up<State, Command, Query, Outcome>(_, query) {
+    query == :batches(owner, number)
+  }
+
   :batches(batches) =
     state_machine.look_up(Engine, :batches(owner, number)) else panic("the page is of another kind")
   batches
