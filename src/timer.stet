@@ -10,6 +10,17 @@ pub type Id = Text where 1 <= it.size <= max_id_size and it.bytes.all(byte => by
 // In milliseconds since 1970 began, in UTC.
 pub type Deadline = Int where 0 <= it <= max_deadline
 
+// In milliseconds.
+pub type Interval = Int where 1 <= it <= max_deadline
+
+pub type Count = Int where it >= 1
+
+// How many occurrences a timer has. No timer has any after the year 9999, so `forever` ends there.
+pub type Times = exactly(Count) | forever
+
+// A repeating timer's occurrences begin at its deadline, and are one interval apart.
+pub data Repeat { interval: Interval, times: Times }
+
 // A payload is sent back as the end of a line, so it can't hold a line ending.
 pub type Payload = Text where it.size <= max_payload_size and not it.has('\n') and not it.has('\r')
 
@@ -22,9 +33,48 @@ pub data Timer {
   deadline: Deadline,
   serial: Int,            // A timer that was set later has a higher one.
   payload: Frozen<Text>,  // so that a page of timers is listed without a copy of their payloads
+
+  // A SET's timer has none. It's Frozen so that such timers, which are most, stay small.
+  repeat: Frozen<Repeat>? = none,
+
+  // How many of a repeating timer's occurrences its batch counts, or 0 if it's in no batch.
+  runs: Size = 0,
 }
 
 pub Timer is Bytes
+
+// Returns how many of the times `first`, `first + interval` and so on are at or before `end`.
+fn count_until(first: Deadline, interval: Interval, end: Int) -> Size {
+  if end < first { 0 } else { (min(end, max_deadline) - first) / interval + 1 }
+}
+
+// Returns false if it asks for an occurrence after the year 9999.
+pub fn Repeat.fits(self, deadline: Deadline) -> Bool {
+  match @times {
+    :exactly(count) => count <= count_until(deadline, @interval, max_deadline)
+    :forever => true
+  }
+}
+
+// Returns the timer as it goes into the batch of a tick at `now`.
+pub fn Timer.fired_at(take self, now: Int) -> Timer {
+  repeat = @repeat else return self
+  reached = count_until(@deadline, repeat.interval, now)
+  runs = if repeat.times is :exactly(count) { min(count, reached) } else { reached }
+  Timer { ..self, runs }
+}
+
+// Returns a timer for the occurrences that come after its runs, or none if there aren't any.
+pub fn Timer.rest(self) -> Timer? {
+  repeat = try @repeat
+  deadline = try Deadline.of(@deadline + @runs * repeat.interval)
+  times: Times = match repeat.times {
+    :exactly(count) => :exactly(try Count.of(count - @runs))
+    :forever => :forever
+  }
+
+  Timer { ..self, deadline, repeat: Frozen.of(Repeat { ..repeat.value, times }), runs: 0 }
+}
 
 // Timers fire by deadline, and then in the order in which they were set.
 pub spec fn may_precede(a: Timer, b: Timer) -> Bool {
