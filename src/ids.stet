@@ -1,5 +1,5 @@
 // A set of timers' keys, which can count each owner's.
-import ./timer { Key, Timer, has_key, has_no_repeats }
+import ./timer { Key }
 
 pub type Ids { by_owner: Map<Text, Set<Text>> = Map() }
 
@@ -28,19 +28,6 @@ pub fn Ids.remove(edit self, key: Key) {
   }
 
   if edit @by_owner.get(key.owner) is some(ids) { ids.swap_remove(key.id) }
-}
-
-pub fn Ids.remove_all(edit self, timers: [Timer]) {
-  proved require has_no_repeats(timers) and every timer in timers { @has(timer.key) }
-  claim every key: Key {
-    @has(key) == ((old self).has(key) and not has_key(timers, key))
-  }
-
-  claim every owner: Text {
-    @count(owner) == (old self).count(owner) - timers.count(timer => timer.key.owner == owner)
-  }
-
-  for timer in timers { @remove(timer.key) }
 }
 
 pub proof fn same_keys_give_same_count(a: Ids, b: Ids, owner: Text) {

@@ -1,6 +1,7 @@
-// The pending timers of all clients, and the heap that says which falls due next.
+// The pending timers of all clients, and the heap that says which falls due next. A repeating timer
+// stays here until a batch counts its last occurrence, but it's out of the heap while it's waiting.
 import sorted { SortedMap, is_ascending }
-import ./timer { Deadline, Key, Timer, has_no_repeats, is_in_firing_order, may_precede }
+import ./timer { Deadline, Key, Repeat, Timer, has_no_repeats, is_in_firing_order, may_precede }
 
 // A timer's place in the heap.
 data Entry { deadline: Deadline, serial: Int, key: Key }
@@ -19,6 +20,7 @@ fn is_live(entry: Entry, pending: SortedMap<Key, Timer>) -> Bool {
   pending.get(entry.key) is some(timer)
     and timer.serial == entry.serial
     and timer.deadline == entry.deadline
+    and not timer.is_waiting()
 }
 
 pub type Schedule {
@@ -38,7 +40,13 @@ pub type Schedule {
 pub fn Schedule.new() -> Schedule { Schedule {} }
 
 // Returns false if a pending timer already has that key.
-pub fn Schedule.add(edit self, key: Key, deadline: Deadline, payload: Str) -> Bool {
+pub fn Schedule.add(
+  edit self,
+  key: Key,
+  deadline: Deadline,
+  payload: Str,
+  repeat: Repeat? = none,
+) -> Bool {
   claim result == not (old @pending).has(key)
   claim every other: Key {
     if other != key or not result { @pending.get(other) == (old @pending).get(other) }
@@ -55,7 +63,14 @@ pub fn Schedule.add(edit self, key: Key, deadline: Deadline, payload: Str) -> Bo
   }
 
   if @pending.has(key) { return false }
-  @restore(Timer { key, deadline, serial: @next_serial, payload: Frozen.of(Text(payload)) })
+  @restore(Timer {
+    key,
+    deadline,
+    serial: @next_serial,
+    payload: Frozen.of(Text(payload)),
+    repeat: repeat.map(given => Frozen.of(given)),
+  })
+
   true
 }
 
@@ -67,22 +82,29 @@ pub fn Schedule.restore(edit self, timer: Timer) {
   }
 
   _ = @pending.put(timer.key, timer)
-  @heap.push(entry_of(timer), is_sooner)
+  if not timer.is_waiting() { @heap.push(entry_of(timer), is_sooner) }
   @next_serial = max(@next_serial, timer.serial + 1)
 }
 
-// Returns false if no pending timer has that key.
-pub fn Schedule.remove(edit self, key: Key) -> Bool {
-  claim result == (old @pending).has(key) and not @pending.has(key)
+// Moves a waiting timer on to its next occurrence. Returns false if no timer has that key.
+pub fn Schedule.resume(edit self, key: Key) -> Bool {
+  timer = @pending.get(key) else return false
+  @restore(timer.rest() else panic("a timer only waits if it has an occurrence left"))
+  true
+}
+
+// Returns the timer, unless none has that key.
+pub fn Schedule.remove(edit self, key: Key) -> Timer? {
+  claim result == (old @pending).get(key) and not @pending.has(key)
   claim every other: Key {
     other == key or @pending.get(other) == (old @pending).get(other)
   }
 
-  if @pending.remove(key) is none { return false }
+  timer = try @pending.remove(key)
 
   // Without this, a client that keeps setting and cancelling distant timers would fill the memory.
   if @heap.size > 2 * @pending.size { @heap.retain(entry => is_live(entry, @pending), is_sooner) }
-  true
+  timer
 }
 
 // Returns the deadline of the heap's first entry, before which nothing is due.
@@ -95,7 +117,8 @@ pub fn Schedule.first_deadline(self) -> Deadline? {
   @heap.peek()?.deadline
 }
 
-// Removes the timers that are due at `now`, and returns them in the order in which they fire.
+// Returns the timers that are due at `now`, in the order in which they fire. Those that have later
+// occurrences stay, and are waiting. The others are removed.
 pub fn Schedule.take_due(edit self, now: Int) -> List<Timer> {
   claim every timer in result {
     timer.deadline <= now and (old @pending).get(timer.key) == timer
@@ -128,7 +151,9 @@ pub fn Schedule.take_due(edit self, now: Int) -> List<Timer> {
     invariant is_in_firing_order(due) and has_no_repeats(due)
     invariant every timer in due { @is_first(timer) }
 
-    if @pop() is some(timer) { due.push(timer) }
+    timer = (@pop() else continue).fired_at(now)
+    if timer.rest() is not none { @restore(timer) }
+    due.push(timer)
   }
 
   due

@@ -21,9 +21,9 @@ test "timers come out by deadline, and then in the order in which they were set"
 
 test "a key that's removed and set again has only its new deadline and its new place" {
   var schedule = schedule_of([("a", 10), ("b", 20), ("c", 20), ("d", 20), ("e", 20)])
-  expect schedule.remove(key("a")) and schedule.add(key("a"), 30, "")
-  expect schedule.remove(key("b")) and schedule.add(key("b"), 20, "")
-  expect schedule.remove(key("d")) and not schedule.remove(key("d"))
+  expect schedule.remove(key("a")) is not none and schedule.add(key("a"), 30, "")
+  expect schedule.remove(key("b")) is not none and schedule.add(key("b"), 20, "")
+  expect schedule.remove(key("d")) is not none and schedule.remove(key("d")) is none
   expect schedule.due_ids(29) == "c e b"
   expect schedule.due_ids(30) == "a"
 }
@@ -31,9 +31,21 @@ test "a key that's removed and set again has only its new deadline and its new p
 test "removed timers don't pile up in the heap" {
   var schedule = schedule_of([("kept", 10)])
   for _ in 0..100 {
-    expect schedule.add(key("retry"), 20, "") and schedule.remove(key("retry"))
+    expect schedule.add(key("retry"), 20, "") and schedule.remove(key("retry")) is not none
     expect schedule.heap.size <= 2
   }
 
   expect schedule.due_ids(20) == "kept"
+}
+
+test "a waiting timer is out of the heap, and comes back in the place where it was added" {
+  var schedule = schedule_of([("a", 20)])
+  expect schedule.add(key("r"), 10, "", Repeat { interval: 10, times: :exactly(2) })
+  expect schedule.add(key("b"), 20, "")
+  expect schedule.due_ids(10) == "r"
+  expect schedule.first_deadline() == 20 and schedule.pending.has(key("r"))
+
+  expect schedule.resume(key("r"))
+  expect schedule.due_ids(20) == "a r b"
+  expect not schedule.resume(key("r"))
 }

@@ -7,7 +7,7 @@ import ./ids { Ids, same_keys_give_same_count }
 import ./outbox { Batch, Outbox, ends_before, is_one_page }
 import ./outboxes { Outboxes }
 import ./schedule { Schedule }
-import ./timer { Deadline, Key, Timer, has_no_repeats, is_in_firing_order }
+import ./timer { Deadline, Key, Repeat, Timer, has_no_repeats, is_in_firing_order }
 
 pub type Refusal =
   | exists       // The client already has a timer with that id.
@@ -73,7 +73,14 @@ pub fn State.new() -> State {
   State {}
 }
 
-pub fn State.set(edit self, key: Key, deadline: Deadline, payload: Str, max_timers: Size) {
+pub fn State.set(
+  edit self,
+  key: Key,
+  deadline: Deadline,
+  payload: Str,
+  max_timers: Size,
+  repeat: Repeat? = none,
+) {
   claim if (old self).holds(key) {
     fails Refusal.exists
   } else if (old self).timer_count(key.owner) >= max_timers {
@@ -101,7 +108,7 @@ pub fn State.set(edit self, key: Key, deadline: Deadline, payload: Str, max_time
 
   if @ids_in_use.has(key) { fail Refusal.exists }
   if @ids_in_use.count(key.owner) >= max_timers { fail Refusal.quota }
-  if not @schedule.add(key, deadline, payload) { fail Refusal.exists }
+  if not @schedule.add(key, deadline, payload, repeat) { fail Refusal.exists }
   _ = @ids_in_use.add(key)
 }
 
@@ -116,11 +123,12 @@ pub fn State.cancel(edit self, key: Key) {
   claim @counts_differ_by(old self, key.owner, if succeeds { -1 } else { 0 })
   claim identical(@outboxes, old @outboxes)
 
-  if not @schedule.remove(key) {
+  timer = @schedule.remove(key) else {
     fail if @ids_in_use.has(key) { Refusal.fired } else { Refusal.unknown }
   }
 
-  @ids_in_use.remove(key)
+  // A waiting timer's line stays in its batch, and keeps the id until that's acknowledged.
+  if not timer.is_waiting() { @ids_in_use.remove(key) }
 }
 
 // Fires the timers that are due at `now`, as one batch for each owner. Returns those owners.
@@ -186,7 +194,10 @@ pub fn State.acknowledge(edit self, owner: Str, number: Int) {
 
   if not 1 <= number <= @outboxes.last_number(owner) { fail Refusal.unknown }
   batch = @outboxes.remove(owner, number) else return
-  @ids_in_use.remove_all(batch.timers.value)
+  for timer in batch.timers.value {
+    goes_on = timer.is_waiting() and @schedule.resume(timer.key)
+    if not goes_on { @ids_in_use.remove(timer.key) }
+  }
 }
 
 // These are an owner's unacknowledged batches that come after the number `after`. The only ones
@@ -218,6 +229,7 @@ pub fn State.batches_after(self, owner: Str, after: Int, limit: Size) -> List<Ba
 pub type Row =
   | pending(Timer)
   | fired(batch: Int, timer: Timer)
+  | waiting(batch: Int, timer: Timer)  // It's in a batch and pending too, with just one payload.
   | last_batch(owner: Text, number: Int)
 
 pub Row is Bytes
@@ -247,12 +259,19 @@ pub State is state_machine.InRows {
 
     match row {
       :pending(timer) => {
+        if timer.is_waiting() { panic("a waiting timer is saved with its batch") }
         if not @ids_in_use.add(timer.key) { panic("a snapshot has each timer once") }
         @schedule.restore(timer)
       }
       :fired(batch, timer) => {
         if not @ids_in_use.add(timer.key) { panic("a snapshot has each timer once") }
         @outboxes.restore_timer(batch, timer)
+      }
+      :waiting(batch, timer) => {
+        if not timer.is_waiting() or timer.rest() is none { panic("a waiting timer has more runs") }
+        if not @ids_in_use.add(timer.key) { panic("a snapshot has each timer once") }
+        @outboxes.restore_timer(batch, timer)
+        @schedule.restore(timer)
       }
       :last_batch(owner, number) => @outboxes.restore_last_number(owner, number)
     }
@@ -280,7 +299,7 @@ fn State.save_rows(self, save: fn(take Row)) -> ProofOnly<List<Row>> {
 
     invariant every owner: Text { has_nothing_for(saved, owner) }
 
-    save_row(:pending(entry.value), save, edit saved)
+    if not entry.value.is_waiting() { save_row(:pending(entry.value), save, edit saved) }
   }
 
   for owner, outbox in @outboxes.by_owner {
@@ -326,11 +345,17 @@ fn State.save_outbox(
     }
 
     prove @outboxes.timers(owner, entry.key) == entry.value.timers.value
-    save_batch(owner, entry.value, save, edit saved)
+    @save_batch(owner, entry.value, save, edit saved)
   }
 }
 
-fn save_batch(owner: Str, batch: Batch, save: fn(take Row), edit saved: ProofOnly<List<Row>>) {
+fn State.save_batch(
+  self,
+  owner: Str,
+  batch: Batch,
+  save: fn(take Row),
+  edit saved: ProofOnly<List<Row>>,
+) {
   proved require every timer in batch.timers.value { timer.key.owner == owner }
   proved require batch.number <= last_number_in(saved, owner)
   claim has_gained(old saved, saved, owner, batch.number, batch.timers.value)
@@ -338,6 +363,10 @@ fn save_batch(owner: Str, batch: Batch, save: fn(take Row), edit saved: ProofOnl
   for at, timer in batch.timers.value {
     invariant has_gained(old saved, saved, owner, batch.number, batch.timers.value[..at])
 
-    save_row(:fired(batch.number, timer), save, edit saved)
+    if timer.is_waiting() and @schedule.pending.has(timer.key) {
+      save_row(:waiting(batch.number, timer), save, edit saved)
+    } else {
+      save_row(:fired(batch.number, timer), save, edit saved)
+    }
   }
 }

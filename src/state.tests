@@ -73,15 +73,25 @@ test "a snapshot that has a timer twice, or a batch below 1, isn't loaded" {
   expect tasks.isolated(() => reload([:pending(tea), row])) fails tasks.StopReport { .. }
 }
 
+test "a snapshot isn't loaded if a timer would wait for no batch, or for no occurrence" {
+  repeat = Frozen.of(Repeat { interval: 10, times: :exactly(2) })
+  job = Timer { key: ann("job"), deadline: 10, serial: 0, payload: Frozen.of(""), repeat }
+  row = each(Row.pending(job.fired_at(10)), Row.waiting(1, job), Row.waiting(1, job.fired_at(20)))
+  sim.allow_panics(1)
+  expect tasks.isolated(() => reload([row])) fails tasks.StopReport { .. }
+}
+
 // ## A plain model, written from the spec
 
 type Who = ann | bob
 type Label = a | b | c | d
-type Instant = Int where 0 <= it <= 4
+type Instant = Int where 0 <= it <= 6
+type Few = Int where 1 <= it <= 3
 type BatchNumber = Int where 0 <= it <= 4
 
 type Step =
   | set(Who, Label, Instant)
+  | repeat(Who, Label, Instant, interval: Few, times: Few?)  // With no times, it's for ever.
   | cancel(Who, Label)
   | tick(Instant)  // The times come in any order, as they do when the clock is set back.
   | acknowledge(Who, BatchNumber)
@@ -89,31 +99,68 @@ type Step =
 
 const model_quota = 3
 
-data Alarm { who: Who, label: Label, at: Int, note: Text, batch: Int? = none }
+// So many occurrences go on past every Instant, and so can stand for `forever`.
+const endless = 10
 
-// The alarms are in the order in which they were set, and stay until they're acknowledged.
+// An alarm lists each of its occurrences: those that no batch has counted, and those in its batch.
+data Alarm {
+  who: Who,
+  label: Label,
+  note: Text,
+  uncounted: List<Int>,
+  repeat: Repeat? = none,
+  counted: List<Int> = [],
+  batch: Int? = none,
+}
+
+fn Alarm.pending_line(self) -> Text {
+  line = "{@label.name} {@uncounted[0]} {@note}"
+  repeat = @repeat else return line
+  left = if repeat.times is :forever { "for ever" } else { "{@uncounted.size} times" }
+  "{line}, every {repeat.interval}, {left}"
+}
+
+fn Alarm.batch_line(self) -> Text {
+  line = "{@batch else 0}: {@label.name} {@counted[0]} {@note}"
+  if @repeat is none { line } else { "{line}, {@counted.size} runs" }
+}
+
+// The alarms are in the order in which they were set, and stay until nothing is left of them.
 type Model { alarms: List<Alarm> = [], batch_counts: Map<Who, Int> = Map() }
 
 fn Model.find(self, who: Who, label: Label) -> Int? {
   @alarms.find_where(alarm => alarm.who == who and alarm.label == label)
 }
 
+fn Model.add(edit self, alarm: Alarm) -> Refusal? {
+  if @find(alarm.who, alarm.label) is not none { return :exists }
+  if @alarms.count(other => other.who == alarm.who) == model_quota { return :quota }
+  @alarms.push(alarm)
+  none
+}
+
+fn repeat_of(interval: Few, times: Few?) -> Repeat {
+  Repeat { interval, times: if times is some(count) { :exactly(count) } else { :forever } }
+}
+
 fn Model.run(edit self, step: Step, note: Str) -> Refusal? {
   match step {
-    :set(who, label, at) => {
-      if @find(who, label) is not none { return :exists }
-      if @alarms.count(alarm => alarm.who == who) == model_quota { return :quota }
-      @alarms.push(Alarm { who, label, at, note })
+    :set(who, label, at) => return @add(Alarm { who, label, note, uncounted: [at] })
+    :repeat(who, label, at, interval, times) => {
+      uncounted = List.filled_by(times else endless, i => at + i * interval)
+      return @add(Alarm { who, label, note, uncounted, repeat: repeat_of(interval, times) })
     }
     :cancel(who, label) => {
       index = @find(who, label) else return :unknown
-      if @alarms[index].batch is not none { return :fired }
-      _ = @alarms.remove(index)
+      if @alarms[index].uncounted.is_empty() { return :fired }
+      @alarms[index].uncounted.clear()
     }
     :tick(now) => for who in Who.all {
       number = (@batch_counts.get(who) else 0) + 1
       for edit alarm in @alarms {
-        if alarm.who == who and alarm.batch is none and alarm.at <= now {
+        if alarm.who == who and alarm.batch is none and alarm.uncounted[0] <= now {
+          alarm.counted = alarm.uncounted.filter(at => at <= now)
+          alarm.uncounted.retain(at => at > now)
           alarm.batch = number
           @batch_counts[who] = number
         }
@@ -121,64 +168,102 @@ fn Model.run(edit self, step: Step, note: Str) -> Refusal? {
     }
     :acknowledge(who, number) => {
       if number == 0 or number > (@batch_counts.get(who) else 0) { return :unknown }
-      @alarms.retain(alarm => alarm.who != who or alarm.batch != number)
+      for edit alarm in @alarms {
+        if alarm.who == who and alarm.batch == number { alarm.batch = none }
+      }
     }
     :restart => {}
   }
 
+  @alarms.retain(alarm => alarm.batch is not none or not alarm.uncounted.is_empty())
   none
 }
 
 // What a client would be shown: its pending timers by id, and then its batches.
 fn Model.view(self, who: Who) -> List<Text> {
   own = @alarms.filter(alarm => alarm.who == who)
-  pending = own.filter(alarm => alarm.batch is none).sorted_by(alarm => Int(alarm.label))
-  fired =
-    own.filter(alarm => alarm.batch is not none).sorted_by(alarm => (alarm.batch else 0, alarm.at))
-  (pending + fired).map(alarm => "{alarm.batch else 0} {alarm.label.name} {alarm.at} {alarm.note}")
+  pending = own.filter(alarm => not alarm.uncounted.is_empty()).sorted_by(alarm => Int(alarm.label))
+  fired = own
+    .filter(alarm => alarm.batch is not none)
+    .sorted_by(alarm => (alarm.batch else 0, alarm.counted[0]))
+  pending.map(alarm => alarm.pending_line()) + fired.map(alarm => alarm.batch_line())
 }
 
+fn key_of(who: Who, label: Label) -> Key { Key { owner: who.name, id: label.name } }
+
 fn State.run(edit self, step: Step, note: Str) -> Refusal? {
-  match step {
-    :set(who, label, at) => @set(
-      Key { owner: who.name, id: label.name },
-      at,
-      note,
-      model_quota,
-    ) catch e {
-      return e
+  {
+    match step {
+      :set(who, label, at) => @set(key_of(who, label), at, note, model_quota)
+      :repeat(who, label, at, interval, times) =>
+        @set(key_of(who, label), at, note, model_quota, repeat_of(interval, times))
+      :cancel(who, label) => @cancel(key_of(who, label))
+      :tick(now) => _ = @tick(now)
+      :acknowledge(who, number) => @acknowledge(who.name, number)
+      :restart => self = @reloaded()
     }
-    :cancel(who, label) => @cancel(Key { owner: who.name, id: label.name }) catch e { return e }
-    :tick(now) => _ = @tick(now)
-    :acknowledge(who, number) => @acknowledge(who.name, number) catch e { return e }
-    :restart => self = @reloaded()
+  } catch e {
+    return e
   }
 
   none
 }
 
-fn shown(batch: Int, timer: Timer) -> Text {
-  "{batch} {timer.key.id} {timer.deadline} {timer.payload}"
+fn described(timer: Timer) -> Text { "{timer.key.id} {timer.deadline} {timer.payload}" }
+
+fn pending_line(timer: Timer) -> Text {
+  rest = timer.rest() else return described(timer)
+  repeat = rest.repeat else panic("only a repeating timer has a rest")
+  left = if repeat.times is :exactly(count) { "{count} times" } else { "for ever" }
+  "{described(rest)}, every {repeat.interval}, {left}"
 }
 
 fn State.view(self, who: Who) -> List<Text> {
-  var lines = @schedule.page(who.name, "", 1_000).map(timer => shown(0, timer))
+  var lines = @schedule.page(who.name, "", 1_000).map(timer => pending_line(timer))
   for batch in @batches_after(who.name, 0, 1_000) {
-    for timer in batch.timers.value { lines.push(shown(batch.number, timer)) }
+    for timer in batch.timers.value {
+      line = "{batch.number}: {described(timer)}"
+      lines.push(if timer.repeat is none { line } else { "{line}, {timer.runs} runs" })
+    }
   }
 
   lines
 }
 
-test "the State agrees with a plain list of alarms" (steps: List<Step>) {
+fn compare_with_model(steps: [Step]) {
   var state = State(), model = Model {}
   for index, step in steps {
     expect state.run(step, "step {index}") == model.run(step, "step {index}")
     for who in Who.all { expect state.view(who) == model.view(who) }
     for alarm in model.alarms {
       if alarm.batch is none {
-        expect state.schedule.first_deadline() is some(first) and first <= alarm.at
+        expect state.schedule.first_deadline() is some(first) and first <= alarm.uncounted[0]
       }
     }
+  }
+}
+
+test "the State agrees with a plain list of alarms" (steps: List<Step>) {
+  compare_with_model(steps)
+}
+
+// Generated steps seldom name the same timer for long enough to take it through several batches.
+test "a repeating timer agrees with the model, whichever five steps follow" {
+  choices: List<Step> = [
+    :tick(1),
+    :tick(4),
+    :acknowledge(:ann, 1),
+    :acknowledge(:ann, 2),
+    :cancel(:ann, :b),
+    :set(:ann, :b, 2),
+    :restart,
+  ]
+
+  times = each(some(2), some(3), none)
+  opening: List<Step> = [:repeat(:ann, :b, 0, 2, times), :set(:ann, :a, 2)]
+  for code in 0..choices.size.pow(5) {
+    compare_with_model(
+      opening + List.filled_by(5, i => choices[code / choices.size.pow(i) % choices.size])
+    )
   }
 }

@@ -43,6 +43,9 @@ pub data Timer {
 
 pub Timer is Bytes
 
+// A timer doesn't fire again until the batch that counts its runs is acknowledged.
+pub fn Timer.is_waiting(self) -> Bool { @runs > 0 }
+
 // Returns how many of the times `first`, `first + interval` and so on are at or before `end`.
 fn count_until(first: Deadline, interval: Interval, end: Int) -> Size {
   if end < first { 0 } else { (min(end, max_deadline) - first) / interval + 1 }
