@@ -9,7 +9,7 @@ import tasks
 import server/state_machine
 import ./outbox { Batch }
 import ./state { Refusal, State }
-import ./timer { Deadline, Key, Timer, has_no_repeats, is_in_firing_order }
+import ./timer { Deadline, Key, Repeat, Timer, has_no_repeats, is_in_firing_order }
 
 // A long answer is read a page at a time, so that it takes little memory and doesn't hold up
 // others.
@@ -18,6 +18,7 @@ pub const page_size = 256
 // A command holds the time or the quota that it ran with, so that a restart gets the same result.
 pub type Command =
   | set(key: Key, deadline: Deadline, payload: Text, max_timers: Size)
+  | repeat(key: Key, deadline: Deadline, repeat: Repeat, payload: Text, max_timers: Size)
   | cancel(Key)
   | acknowledge(owner: Text, number: Int)
   | tick(now: Int)
@@ -38,8 +39,8 @@ pub fn run(folder: Path, serve: concurrent fn() fails error.Error) {
     Engine,
     folder,
     State.new,
-    // The other commands go on when memory is short, since they're what frees it.
-    config: state_machine.Config<Command> { may_grow: is_set },
+    // The other commands go on when memory is short, since they free it or keep timers repeating.
+    config: state_machine.Config<Command> { may_grow: adds_timer },
     execute: apply,
     look_up: answer,
     serve: serve,
@@ -49,7 +50,7 @@ pub fn run(folder: Path, serve: concurrent fn() fails error.Error) {
   )
 }
 
-fn is_set(command: Command) -> Bool { command is :set(_, _, _, _) }
+fn adds_timer(command: Command) -> Bool { command is :set(_, _, _, _) | :repeat(_, _, _, _, _) }
 
 fn owners_to_wake(outcome: Outcome) -> List<Text> { outcome.owners_with_new_batch }
 
@@ -93,6 +94,8 @@ fn apply(edit state: State, command: Command) -> Outcome {
 
   match command {
     :set(key, deadline, payload, max_timers) => state.set(key, deadline, payload, max_timers)
+    :repeat(key, deadline, repeat, payload, max_timers) =>
+      state.set(key, deadline, payload, max_timers, repeat)
     :cancel(key) => state.cancel(key)
     :acknowledge(owner, number) => state.acknowledge(owner, number)
     :tick(now) => return Outcome { owners_with_new_batch: state.tick(now) }

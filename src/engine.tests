@@ -1,5 +1,9 @@
 const tea = Key { owner: "ann", id: "tea" }
 
 // These say which commands are refused when memory is short.
-expect is_set(:set(tea, 5, "", 10))
-expect not is_set(:cancel(tea)) and not is_set(:acknowledge("ann", 1)) and not is_set(:tick(5))
+expect adds_timer(:set(tea, 5, "", 10))
+expect adds_timer(:repeat(tea, 5, Repeat { interval: 1, times: :forever }, "", 10))
+
+expect not adds_timer(:cancel(tea))
+  and not adds_timer(:acknowledge("ann", 1))
+  and not adds_timer(:tick(5))

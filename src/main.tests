@@ -11,11 +11,11 @@ with scenarios
 const far = 4_000_000_000_000
 
 // Starts the server with the clients ann and bob, and runs `scenario` against it.
-fn with_server(scenario: fn(), max_timers: Str = "1000") {
+fn with_server(scenario: fn(), max_timers: Str = "1000", tick: Str = "1s") {
   tokens = "TOKENS=ann:ann-0123456789abcdef,bob:bob-0123456789abcdef"
   scenarios.run(
     main,
-    settings: [tokens, "--listen", "127.0.0.1:8090", "--tick", "1s", "--max-timers", max_timers],
+    settings: [tokens, "--listen", "127.0.0.1:8090", "--tick", tick, "--max-timers", max_timers],
     scenario,
   )
 }
@@ -452,6 +452,136 @@ test "requests that are sent together are run and answered in order" {
     requests = "SET a {far}\nSET a {far}\nLIST\nCANCEL a\nSET b\nSET a {far} again\r\nSET c 40"
     expect send("ann", requests) == "OK\nERR exists\nPENDING a {far}\nOK\nOK\nERR invalid\nOK\n"
     expect send("ann", "00000000000\nLIST\n") == "OK\nPENDING a {far} again\nPENDING c {far}\nOK\n"
+  })
+}
+
+// ## Repeating timers
+// These are timed for the default tick.
+
+// Sends text, and returns all that arrives until `time`, or up to 100 ms after it.
+fn send_until(connection: Str, text: Str, time: Int) -> Text {
+  var heard = write_bytes(connection, text, 1ms).bytes().utf8_lossy()
+  while now() < time {
+    heard.add(next_push(connection, Duration.from_ms(time - now())))
+  }
+
+  heard
+}
+
+// Sends text, and returns all that arrives by the next tick.
+fn send_and_tick(connection: Str, text: Str) -> Text { send_until(connection, text, now() + 150) }
+
+test "missed occurrences arrive as one line, which holds the id until it's acknowledged" {
+  with_server(tick: "100ms", () => {
+    sign_in("ann")
+    expect send_and_tick("ann", "REPEAT pill 1000 500 3 take one\n")
+      == "OK\nBATCH 1 1\nDUE pill 1000 3 take one\n"
+    expect send("ann", "LIST\nCANCEL pill\nSET pill 1\n") == "OK\nERR fired\nERR exists\n"
+    expect send("ann", "ACK 1\nCANCEL pill\n") == "OK\nERR unknown\n"
+    expect next_push("ann") == ""
+  })
+}
+
+test "a waiting timer is listed from its next occurrence, and its batch outlasts restarts" {
+  with_server(tick: "100ms", () => {
+    sign_in("ann")
+    t = now() - 9_000_000
+    batch = "BATCH 1 1\nDUE job {t} 3 x\n"
+    list = "PENDING a {far}\nREPEATING job {t + 10_800_000} 3600000 2 x\nPENDING z {far}\nOK\n"
+    expect send_and_tick("ann", "SET a {far}\nSET z {far}\nREPEAT job {t} 3600000 5 x\n")
+      == "OK\nOK\nOK\n{batch}"
+    expect send("ann", "LIST\n") == list
+
+    for outage in [Outage.crash, :shutdown] {
+      restart(outage)
+      expect reconnect(:ann) == "OK\n{batch}"
+      expect send("ann", "LIST\n") == list
+    }
+
+    expect send("ann", "ACK 1\nLIST\n") == "OK\n{list}"
+    sign_in("bob")
+    expect send("bob", "LIST\nCANCEL job\n") == "OK\nERR unknown\n"
+  })
+}
+
+test "a timer waits for its own batch's ACK, holds up no other, and keeps to its times" {
+  with_server(tick: "100ms", () => {
+    sign_in("ann")
+    t = now() + 1_000
+    expect send_until("ann", "REPEAT beat {t} 1000 forever\nSET tea {t + 2_000}\n", t - 1)
+      == "OK\nOK\n"
+    expect send_until("ann", "", t + 1_999) == "BATCH 1 1\nDUE beat {t} 1\n"
+    expect send_until("ann", "", t + 2_110) == "BATCH 2 1\nFIRED tea {t + 2_000}\n"
+    expect send_until("ann", "ACK 2\n", t + 3_500) == "OK\n"
+    expect send_until("ann", "ACK 1\n", t + 4_200) == "OK\nBATCH 3 1\nDUE beat {t + 1_000} 3\n"
+    expect send_until("ann", "ACK 1\n", t + 4_500) == "OK\n"
+    expect send_and_tick("ann", "ACK 3\n") == "OK\nBATCH 4 1\nDUE beat {t + 4_000} 1\n"
+  })
+}
+
+test "in a tie, every occurrence keeps the place of its REPEAT" {
+  with_server(tick: "100ms", () => {
+    sign_in("ann")
+    t = now() + 1_000
+    next = t + 1_000
+    expect send_until("ann", "SET a {next}\nREPEAT r {t} 1000 2\nSET b {next}\n", t + 110)
+      == "OK\nOK\nOK\nBATCH 1 1\nDUE r {t} 1\n"
+    expect send_until("ann", "ACK 1\n", next + 110)
+      == "OK\nBATCH 2 3\nFIRED a {next}\nDUE r {next} 1\nFIRED b {next}\n"
+  })
+}
+
+test "cancelling a waiting timer drops its later occurrences, but not its line" {
+  outage = each(Outage.all)
+  with_server(tick: "100ms", () => {
+    sign_in("ann")
+    t = now() + 1_000
+    batch = "BATCH 1 1\nDUE poll {t} 1\n"
+    expect send_until("ann", "REPEAT poll {t} 1000 forever\n", t + 110) == "OK\n{batch}"
+    expect send("ann", "CANCEL poll\nCANCEL poll\nLIST\nREPEAT poll 1 1 1\n")
+      == "OK\nERR fired\nOK\nERR exists\n"
+
+    restart(outage)
+    expect reconnect(:ann) == "OK\n{batch}"
+    expect send_until("ann", "ACK 1\n", t + 4_000) == "OK\n"
+    expect send("ann", "SET poll {far}\n") == "OK\n"
+  })
+}
+
+test "a repeating timer counts as one until its last ACK, and a full quota doesn't stop it" {
+  with_server(max_timers: "1", tick: "100ms", () => {
+    sign_in("ann")
+    t = now() + 1_000
+    expect send_until("ann", "REPEAT r {t} 1000 2\nSET s 1\n", t + 110)
+      == "OK\nERR quota\nBATCH 1 1\nDUE r {t} 1\n"
+    expect send_until("ann", "SET s 1\nACK 1\nSET s 1\nREPEAT s 1 1 1\n", t + 1_110)
+      == "ERR quota\nOK\nERR quota\nERR quota\nBATCH 2 1\nDUE r {t + 1_000} 1\n"
+    expect send("ann", "SET s 1\nACK 2\nSET s {far}\n") == "ERR quota\nOK\nOK\n"
+  })
+}
+
+test "a REPEAT may reach the end of the year 9999, but not pass it" {
+  with_server(tick: "100ms", () => {
+    sign_in("ann")
+    end = 253_402_300_799_999
+    for bad in ["0 0 1", "0 1 0", "0 1000", "0 1000 always", "0 {end + 1} 1", "{end} 1 2"] {
+      expect send("ann", "REPEAT x {bad}\n") == "ERR invalid\n"
+    }
+
+    largest = "{"i".repeat(64)} {end} {end} forever {"p".repeat(4_096)}"
+    expect send("ann", "REPEAT x {end - 1} 1 2\nREPEAT {largest}\n") == "OK\nOK\n"
+    expect send("ann", "LIST\n") == "REPEATING {largest}\nREPEATING x {end - 1} 1 2\nOK\n"
+  })
+}
+
+test "any number of missed occurrences arrive on the next tick" {
+  with_server(tick: "100ms", () => {
+    sign_in("ann")
+    end = 253_402_300_799_999
+    expect send_and_tick("ann", "REPEAT many 0 1 1000000000000\n")
+      == "OK\nBATCH 1 1\nDUE many 0 1000000000000\n"
+    expect send_and_tick("ann", "REPEAT rare 0 {end} forever\n") == "OK\nBATCH 2 1\nDUE rare 0 1\n"
+    expect send("ann", "LIST\n") == "REPEATING rare {end} {end} forever\nOK\n"
   })
 }
 

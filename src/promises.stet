@@ -5,7 +5,7 @@ part of engine
 // Why a command is refused, or none if it has to be accepted.
 spec fn refusal_for(state: State, command: Command) -> Refusal? {
   match command {
-    :set(key, _, _, max_timers) => {
+    :set(key, _, _, max_timers) | :repeat(key, _, _, _, max_timers) => {
       if state.holds(key) { return :exists }
       if state.timer_count(key.owner) >= max_timers { return :quota }
     }
@@ -83,7 +83,7 @@ spec fn is_batch_of(timers: [Timer], command: Command, before: State, owner: Str
 spec fn quota_taken(before: State, command: Command, owner: Str) -> Int {
   if refusal_for(before, command) is not none { return 0 }
   match command {
-    :set(key, _, _, _) if key.owner == owner => 1
+    :set(key, _, _, _) | :repeat(key, _, _, _, _) if key.owner == owner => 1
     :cancel(key) if key.owner == owner => -1
     :acknowledge(name, number) if name == owner => -before.outboxes.timers(owner, number).size
     else => 0

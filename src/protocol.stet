@@ -1,12 +1,13 @@
 // The lines that clients send and are sent. README.md describes them.
 import ./outbox { Batch }
-import ./timer { Deadline, Id, Payload, Timer }
+import ./timer { Count, Deadline, Id, Interval, Payload, Repeat, Timer, Times }
 
-// This leaves room for the verb, the deadline and the spaces.
+// This leaves room for the verb, the numbers and the spaces.
 pub const max_line_size = timer.max_id_size + timer.max_payload_size + 64
 
 pub type Change =
   | set(id: Id, deadline: Deadline, payload: Payload)
+  | repeat(id: Id, deadline: Deadline, repeat: Repeat, payload: Payload)
   | cancel(id: Id)
   | acknowledge(number: Int)
 
@@ -28,6 +29,7 @@ pub fn parse_request(line: [u8]) -> Request? {
   (verb, arguments) = line.cut(' ')
   change = match verb {
     "SET" => parse_set(arguments else [])
+    "REPEAT" => parse_repeat(arguments else [])
     "CANCEL" => parse_cancel(arguments else [])
     "ACK" => parse_acknowledge(arguments else [])
     "LIST" => return if arguments is none { Request.list } else { Request.invalid }
@@ -47,6 +49,26 @@ fn parse_set(arguments: [u8]) -> Change? {
   )
 }
 
+fn parse_repeat(arguments: [u8]) -> Change? {
+  (id, after_id) = (try arguments.utf8()).cut(' ')
+  (first, after_first) = (try after_id).cut(' ')
+  (interval, after_interval) = (try after_first).cut(' ')
+  (times, payload) = (try after_interval).cut(' ')
+  deadline = try Deadline.of(try first.parse_digits(10))
+  repeat = Repeat {
+    interval: try Interval.of(try interval.parse_digits(10)),
+    times: try parse_times(times),
+  }
+
+  if not repeat.fits(deadline) { return none }
+  :repeat(try Id.of(id), deadline, repeat, try Payload.of(payload else ""))
+}
+
+fn parse_times(word: Str) -> Times? {
+  if word == "forever" { return :forever }
+  :exactly(try Count.of(try word.parse_digits(10)))
+}
+
 fn parse_cancel(arguments: [u8]) -> Change? { :cancel(try Id.of(try arguments.utf8())) }
 
 fn parse_acknowledge(arguments: [u8]) -> Change? {
@@ -55,11 +77,23 @@ fn parse_acknowledge(arguments: [u8]) -> Change? {
 
 pub fn batch_line(batch: Batch) -> Text { "BATCH {batch.number} {batch.timers.value.size}\n" }
 
-pub fn fired_line(timer: Timer) -> Text { "FIRED {describe(timer)}\n" }
+pub fn fired_line(timer: Timer) -> Text {
+  if timer.repeat is none { return line_for("FIRED", timer, "") }
+  line_for("DUE", timer, " {timer.runs}")
+}
 
-pub fn pending_line(timer: Timer) -> Text { "PENDING {describe(timer)}\n" }
+pub fn pending_line(timer: Timer) -> Text {
+  repeat = timer.repeat else return line_for("PENDING", timer, "")
+  if timer.is_waiting() {
+    return pending_line(timer.rest() else panic("a timer only waits if it has an occurrence left"))
+  }
 
-fn describe(timer: Timer) -> Text {
-  if timer.payload.is_empty() { return "{timer.key.id} {timer.deadline}" }
-  "{timer.key.id} {timer.deadline} {timer.payload}"
+  left = if repeat.times is :exactly(count) { "{count}" } else { "forever" }
+  line_for("REPEATING", timer, " {repeat.interval} {left}")
+}
+
+// Each word in `details` has a space before it.
+fn line_for(verb: Str, timer: Timer, details: Str) -> Text {
+  if timer.payload.is_empty() { return "{verb} {timer.key.id} {timer.deadline}{details}\n" }
+  "{verb} {timer.key.id} {timer.deadline}{details} {timer.payload}\n"
 }

@@ -50,6 +50,70 @@ test "a timer is sent back just as it was set" (id: Id, deadline: Deadline, payl
   expect fired_line(set) == "FIRED {fields}\n" and pending_line(set) == "PENDING {fields}\n"
 }
 
-test "no line makes the parser panic" (verb: Bool, rest: List<u8>) {
-  _ = parse_request(concat([if verb { "SET " } else { "" }, rest]))
+test "the largest REPEAT fits in a line" {
+  numbers = each("253402300799999 253402300799999 forever", "100000000000000 1 153402300800000")
+  line = "REPEAT {"i".repeat(64)} {numbers} {"p".repeat(4_096)}"
+  expect line.size <= max_line_size and parse_request(line) is some(:change(_))
+}
+
+test "a REPEAT with a bad part is invalid" {
+  line = each(
+    "REPEAT",
+    "REPEAT x 0",
+    "REPEAT x 0 1000",
+    "REPEAT x 0 1000 ",
+    "REPEAT  0 1 1",
+    "REPEAT {"i".repeat(65)} 0 1 1",
+    "REPEAT x -1 1 1",
+    "REPEAT x 253402300800000 1 1",
+    "REPEAT x 0 0 1",
+    "REPEAT x 0 -1 1",
+    "REPEAT x 0 1.5 1",
+    "REPEAT x 0 253402300800000 1",
+    "REPEAT x 0 1 0",
+    "REPEAT x 0 1 +1",
+    "REPEAT x 0 1000 always",
+    "REPEAT x 0 1000 FOREVER",
+    "REPEAT x 253402300799999 1 2",
+    "REPEAT x 0 1 253402300800001",
+    "REPEAT x 0 253402300799999 9223372036854775807",
+    "REPEAT x 0 1 99999999999999999999",
+    "REPEAT x 0 1 1 a\rb",
+    "REPEAT x 0 1 1 {"p".repeat(4_097)}",
+  )
+  expect parse_request(line) == :invalid
+}
+
+test "a repeating timer is sent back just as it was set" (
+  id: Id,
+  deadline: Deadline,
+  repeat: Repeat,
+  payload: Payload,
+) {
+  times = if repeat.times is :exactly(count) { "{count}" } else { "forever" }
+  ending = if payload.is_empty() { "" } else { " {payload}" }
+  fields = "{id} {deadline} {repeat.interval} {times}{ending}"
+  is_too_late = repeat.times is :exactly(count)
+    and i128(count - 1) * i128(repeat.interval) + i128(deadline) > 253_402_300_799_999
+  if is_too_late {
+    expect parse_request("REPEAT {fields}") == :invalid
+    return
+  }
+
+  expect parse_request("REPEAT {fields}") == :change(:repeat(id, deadline, repeat, payload))
+
+  set = Timer {
+    key: timer.Key { owner: "ann", id },
+    deadline,
+    serial: 7,
+    payload: Frozen.of(Text(payload)),
+    repeat: Frozen.of(repeat),
+  }
+
+  expect pending_line(set) == "REPEATING {fields}\n"
+  expect fired_line(set.fired_at(deadline)) == "DUE {id} {deadline} 1{ending}\n"
+}
+
+test "no line makes the parser panic" (rest: List<u8>) {
+  _ = parse_request(concat([each("", "SET ", "REPEAT ", "REPEAT x 0 "), rest]))
 }

@@ -189,6 +189,8 @@ fn command_for(session: Session, change: Change) -> Command {
   owner = session.owner
   match change {
     :set(id, deadline, payload) => :set(Key { owner, id }, deadline, payload, session.max_timers)
+    :repeat(id, deadline, repeat, payload) =>
+      :repeat(Key { owner, id }, deadline, repeat, payload, session.max_timers)
     :cancel(id) => :cancel(Key { owner, id })
     :acknowledge(number) => :acknowledge(owner, number)
   }
