@@ -6,6 +6,7 @@ part privacy, promises
 import bytes { Bytes }
 import error
 import tasks
+import server/config
 import server/state_machine
 import ./outbox { Batch }
 import ./state { Refusal, State }
@@ -14,6 +15,10 @@ import ./timer { Deadline, Key, Repeat, Timer, has_no_repeats, is_in_firing_orde
 // A long answer is read a page at a time, so that it takes little memory and doesn't hold up
 // others.
 pub const page_size = 256
+
+// A SET's timer moves into its batch, but a repeating one stays pending too, and its ACK puts it
+// back in the heap. This many bytes are kept free for each, so that they can all do that at once.
+const room_to_repeat = 500
 
 // A command holds the time or the quota that it ran with, so that a restart gets the same result.
 pub type Command =
@@ -28,8 +33,12 @@ pub Command is Bytes
 // What a command answers.
 data Outcome { owners_with_new_batch: List<Text> = [] }
 
-type Query = pending(owner: Text, after_id: Text) | batches(owner: Text, after_number: Int)
-type Page = pending(List<Timer>) | batches(List<Batch>)
+type Query =
+  | pending(owner: Text, after_id: Text)
+  | batches(owner: Text, after_number: Int)
+  | repeating_count
+
+type Page = pending(List<Timer>) | batches(List<Batch>) | repeating_count(Int)
 
 pub shared port Engine = state_machine.Machine<State, Command, Query, Outcome, Refusal, Page>
 
@@ -45,16 +54,19 @@ pub fn run(folder: Path, serve: concurrent fn() fails error.Error) {
     look_up: answer,
     serve: serve,
     precheck: refuse_idle_tick,
-    // These keys only wake connections. No query has one, so each waits for all earlier commands.
-    keys: state_machine.Keys<Query, Outcome> { changed_by: owners_to_wake, read_by: no_key },
+    keys: state_machine.Keys<Query, Outcome> { changed_by: owners_to_wake, read_by: key_of },
   )
 }
 
-fn adds_timer(command: Command) -> Bool { command is :set(_, _, _, _) | :repeat(_, _, _, _, _) }
+pub fn adds_timer(command: Command) -> Bool { command is :set(_, _, _, _) | :repeat(_, _, _, _, _) }
 
 fn owners_to_wake(outcome: Outcome) -> List<Text> { outcome.owners_with_new_batch }
 
-fn no_key(_query: Query) -> Text? { none }
+// A page has no key, so it waits until all earlier commands are saved. No client is shown the
+// count, so that has a key that no command changes, and doesn't wait for the disk.
+fn key_of(query: Query) -> Text? {
+  if query is :repeating_count { "" } else { none }
+}
 
 // This keeps a server with nothing due from writing to its disk on every tick.
 fn refuse_idle_tick(state: State, command: Command) {
@@ -110,11 +122,13 @@ fn answer(state: State, query: Query) -> Page {
       result is :pending(timers) and state.schedule.is_page(timers, owner, after_id, page_size)
     :batches(owner, after_number) =>
       result is :batches(batches) and state.is_page(batches, owner, after_number, page_size)
+    :repeating_count => result == :repeating_count(state.schedule.repeating_count)
   }
 
   match query {
     :pending(owner, after_id) => :pending(state.schedule.page(owner, after_id, page_size))
     :batches(owner, after_number) => :batches(state.batches_after(owner, after_number, page_size))
+    :repeating_count => :repeating_count(state.schedule.repeating_count)
   }
 }
 
@@ -161,6 +175,18 @@ pub fn batches_after(owner: Str, number: Int) -> List<Batch> {
   :batches(batches) =
     state_machine.look_up(Engine, :batches(owner, number)) else panic("the page is of another kind")
   batches
+}
+
+// Returns false if more timers would take the memory that the repeating ones need. The engine's own
+// test only knows the memory that's in use.
+pub fn has_room_for_timers() -> Bool {
+  claim before state_machine.look_up<State, Command, Query, Outcome>(_, query) {
+    query == :repeating_count
+  }
+
+  :repeating_count(count) =
+    state_machine.look_up(Engine, :repeating_count) else panic("the page is of another kind")
+  count == 0 or config.has_memory_for_growth(count * room_to_repeat)
 }
 
 // Returns the Notify that's woken when an owner has a new batch, or signs in again.

@@ -446,6 +446,20 @@ test "changes that are sent together share their waits for the disk" {
   })
 }
 
+test "the check for memory doesn't make a SET wait for another client's change to be saved" {
+  with_server(() => {
+    sign_in("ann")
+    sign_in("bob")
+    set_disk_fault(:slow(4s))
+    _ = write_bytes("bob", "SET bus {far}\n", 10ms)
+    _ = write_bytes("ann", "SET egg {far}\n", 10ms)
+
+    // If the SET hadn't run yet, replacing its connection would drop it.
+    sign_in("ann/2")
+    expect write_bytes("ann/2", "LIST\n", 1m).bytes() == "PENDING egg {far}\nOK\n"
+  })
+}
+
 test "requests that are sent together are run and answered in order" {
   with_server(() => {
     sign_in("ann")

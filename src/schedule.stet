@@ -23,8 +23,13 @@ fn is_live(entry: Entry, pending: SortedMap<Key, Timer>) -> Bool {
     and not timer.is_waiting()
 }
 
+fn repeating_in(timer: Timer) -> Int {
+  if timer.repeat is none { 0 } else { 1 }
+}
+
 pub type Schedule {
   pub readonly pending: SortedMap<Key, Timer> = SortedMap.new(),
+  pub readonly repeating_count: Int = 0,  // how many of those timers repeat
   heap: Heap<Entry> = Heap(),
   next_serial: Int = 0,
 }
@@ -81,7 +86,8 @@ pub fn Schedule.restore(edit self, timer: Timer) {
     other == timer.key or @pending.get(other) == (old @pending).get(other)
   }
 
-  _ = @pending.put(timer.key, timer)
+  if @pending.put(timer.key, timer) is some(replaced) { @repeating_count -= repeating_in(replaced) }
+  @repeating_count += repeating_in(timer)
   if not timer.is_waiting() { @heap.push(entry_of(timer), is_sooner) }
   @next_serial = max(@next_serial, timer.serial + 1)
 }
@@ -101,6 +107,7 @@ pub fn Schedule.remove(edit self, key: Key) -> Timer? {
   }
 
   timer = try @pending.remove(key)
+  @repeating_count -= repeating_in(timer)
 
   // Without this, a client that keeps setting and cancelling distant timers would fill the memory.
   if @heap.size > 2 * @pending.size { @heap.retain(entry => is_live(entry, @pending), is_sooner) }
@@ -180,7 +187,10 @@ fn Schedule.pop(edit self) -> Timer? {
   }
 
   entry = try @heap.pop(is_sooner)
-  if is_live(entry, @pending) { @pending.remove(entry.key) } else { none }
+  if not is_live(entry, @pending) { return none }
+  timer = try @pending.remove(entry.key)
+  @repeating_count -= repeating_in(timer)
+  timer
 }
 
 // These are an owner's pending timers whose ids come after `after`, in order of id. The only ones

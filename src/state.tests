@@ -235,6 +235,8 @@ fn compare_with_model(steps: [Step]) {
   for index, step in steps {
     expect state.run(step, "step {index}") == model.run(step, "step {index}")
     for who in Who.all { expect state.view(who) == model.view(who) }
+    expect state.schedule.repeating_count
+      == model.alarms.count(alarm => alarm.repeat is not none and not alarm.uncounted.is_empty())
     for alarm in model.alarms {
       if alarm.batch is none {
         expect state.schedule.first_deadline() is some(first) and first <= alarm.uncounted[0]

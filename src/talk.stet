@@ -43,7 +43,12 @@ pub fn handle_connection(edit connection: listener.Connection, access: Access) {
     }
   }
 
-  claim never uses Engine except [engine.pending_after, engine.batches_after, engine.execute_all]
+  claim never uses Engine except [
+    engine.pending_after,
+    engine.batches_after,
+    engine.execute_all,
+    engine.has_room_for_timers,
+  ]
 
   {
     session = sign_in(edit connection, access)
@@ -167,12 +172,29 @@ fn run_changes(edit connection: listener.Connection, session: Session, first: Ch
     commands.push(command_for(session, change))
   }
 
-  replies = engine.execute_all(commands)
+  has_room = not commands.any(engine.adds_timer) or (engine.has_room_for_timers() catch _ { false })
+  check_not_replaced(session)
+  lines = if has_room { execute(commands) } else { execute_without_adding(commands) }
 
   // A newer connection may have been sent a batch while this one's ACK of it was being saved, so
   // that ACK mustn't be confirmed.
   check_not_replaced(session)
-  connection.send(replies.map(reply => reply_line(reply)).join(""))
+  connection.send(lines.join(""))
+}
+
+// Returns the line that answers each command.
+fn execute(commands: [Command]) -> List<Text> {
+  engine.execute_all(commands).map(reply => reply_line(reply))
+}
+
+// Refuses the commands that would add a timer, and runs the others.
+fn execute_without_adding(commands: [Command]) -> List<Text> {
+  var lines = execute(commands.filter(command => not engine.adds_timer(command)))
+  for at, command in commands {
+    if engine.adds_timer(command) { lines.insert(at, "ERR unavailable\n") }
+  }
+
+  lines
 }
 
 // Consumes the next line only if all of it has arrived and it's a valid change.

@@ -1,5 +1,5 @@
-// Fills the built server's memory with timers, and checks that only SET is then refused. A
-// simulated server has no memory limit, so the other tests can't.
+// Fills the built server's memory with timers, and checks that only SET and REPEAT are then
+// refused. A simulated server has no memory limit, so the other tests can't.
 //
 // This starts in an empty folder, with the program's path in PROGRAM and a free port in PORT.
 import exec
@@ -56,16 +56,16 @@ fn as_client<R: Owned>(name: Str, talk: fn(edit Connection) -> R fails listener.
 }
 
 // Sets timers until one is refused, and returns the ids of those that were set, in order.
-fn fill_memory(edit client: Connection, deadline: Int, payload: Str) -> List<Text> {
+fn fill_memory(edit client: Connection, verb: Str, arguments: Str) -> List<Text> {
   var set = List<Text>()
   for first in 0..100_000 by group_size {
     ids = List.filled_by(group_size, i => (first + i).zero_pad(64))
-    client.send(ids.map(id => "SET {id} {deadline} {payload}\n").join(""))
+    client.send(ids.map(id => "{verb} {id} {arguments}\n").join(""))
     for id in ids {
       match read_line(edit client) {
         "OK" => set.push(id)
         "ERR unavailable" => {}
-        else => panic("a SET got the wrong reply")
+        else => panic("a {verb} got the wrong reply")
       }
     }
 
@@ -75,19 +75,19 @@ fn fill_memory(edit client: Connection, deadline: Int, payload: Str) -> List<Tex
   panic("the memory never filled")
 }
 
-fn only_set_is_refused() {
+fn only_new_timers_are_refused() {
   run_stage("refusals", "64M", "24h", () => as_client("a", client => {
     client.send("SET tea 1\nSET egg {far}\n")
     expect_lines(edit client, ["OK", "OK"])
-    _ = fill_memory(edit client, far, "p".repeat(1_000))
+    _ = fill_memory(edit client, "SET", "{far} {"p".repeat(1_000)}")
   }))
 
   // A server that has just filled up gets some room back as it frees its buffers. With a slightly
   // lower limit, it's short of memory throughout.
   run_stage("refusals", "60M", "100ms", () => as_client("a", client => {
     expect_lines(edit client, ["BATCH 1 1", "FIRED tea 1"])
-    client.send("SET more {far}\nACK 1\nCANCEL egg\nSET more {far}\n")
-    expect_lines(edit client, ["ERR unavailable", "OK", "OK", "ERR unavailable"])
+    client.send("SET more {far}\nACK 1\nCANCEL egg\nSET more {far}\nREPEAT more {far} 1 1\n")
+    expect_lines(edit client, ["ERR unavailable", "OK", "OK", "ERR unavailable", "ERR unavailable"])
   }))
 }
 
@@ -98,7 +98,10 @@ fn every_timer_is_listed_and_sent(names: [Text], payload_size: Size) {
   payload = "p".repeat(payload_size)
   var ids = List<List<Text>>()
   run_stage(folder, "32M", "24h", () => {
-    ids = tasks.map(names, name => as_client(name, client => fill_memory(edit client, 1, payload)))
+    ids = tasks.map(
+      names,
+      name => as_client(name, client => fill_memory(edit client, "SET", "1 {payload}")),
+    )
   })
 
   run_stage(folder, "30M", "24h", () => {
@@ -119,8 +122,49 @@ fn every_timer_is_listed_and_sent(names: [Text], payload_size: Size) {
   })
 }
 
+fn expect_all_due(edit client: Connection, number: Int, ids: [Text], payload: Str) {
+  expect_lines(edit client, ["BATCH {number} {ids.size}"])
+  for id in ids {
+    line = read_line(edit client)
+    if not line.starts_with("DUE {id} ") or not line.ends_with(" {payload}") {
+      panic("expected {id} to be due, got {line.first_bytes(90)}")
+    }
+  }
+}
+
+// The memory is filled with timers that haven't fired, which is when they're smallest. They're then
+// all due on every tick, and are all waiting when the server is restarted.
+fn timers_go_on_repeating(payload_size: Size) {
+  folder = "repeating-{payload_size}"
+  payload = "p".repeat(payload_size)
+  var ids = List<Text>()
+  run_stage(folder, "32M", "24h", () => as_client("a", client => {
+    client.send("SET egg {far}\n")
+    expect_lines(edit client, ["OK"])
+    ids = fill_memory(edit client, "REPEAT", "1 1 forever {payload}")
+  }))
+
+  run_stage(folder, "30M", "24h", () => as_client("a", client => {
+    client.send("SET more {far}\nCANCEL egg\nREPEAT more {far} 1 1\nCANCEL egg\n")
+    expect_lines(edit client, ["ERR unavailable", "OK", "ERR unavailable", "ERR unknown"])
+  }))
+
+  for first in [1, 6] {
+    run_stage(folder, "30M", "100ms", () => as_client("a", client => {
+      for number in first..first + 5 {
+        expect_all_due(edit client, number, ids, payload)
+        client.send("ACK {number}\n")
+        expect_lines(edit client, ["OK"])
+      }
+
+      expect_all_due(edit client, first + 5, ids, payload)
+    }))
+  }
+}
+
 fn main() {
-  only_set_is_refused()
+  only_new_timers_are_refused()
+  for payload_size in [1, 4_096] { timers_go_on_repeating(payload_size) }
   for names in [all_names[..1], all_names[..]] {
     for payload_size in [1, 1_000, 4_096] { every_timer_is_listed_and_sent(names, payload_size) }
   }
