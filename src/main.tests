@@ -316,6 +316,17 @@ test "a tick with nothing due doesn't need the disk" {
   })
 }
 
+test "a tick doesn't need the disk for a timer that's waiting" {
+  with_server(() => {
+    sign_in("ann")
+    expect send_until("ann", "REPEAT r 0 1 forever\n", now() + 2_000).starts_with("OK\nBATCH 1 1\n")
+    since = checkpoint()
+    set_disk_fault(:full, optional: true)
+    wait(5s)
+    expect not since.was_logged("timers can't fire")
+  })
+}
+
 // ## Cancelling timers
 
 test "a cancelled timer is never sent, even after a restart, and its id is free again" {
@@ -356,6 +367,25 @@ test "when a cancel races a tick, the timer is either cancelled or sent" {
 
     batch = "BATCH 2 1\nFIRED tea 1\n"
     expect ["OK\n", "{batch}ERR fired\n", "ERR fired\n{batch}"].has(heard)
+  })
+}
+
+test "when a cancel races a tick, a repeating timer goes into no batch after it" {
+  delay = each(770ms, 785ms, 790ms, 810ms)  // The next tick is about 790 ms away.
+  with_server(() => {
+    sign_in("ann")
+    _ = fire("ann", "first", 1)
+    expect send("ann", "REPEAT job 1 {far} 2\n") == "OK\n"
+    heard = simulate(only: [], () => {
+      wait(delay)
+      send("ann", "CANCEL job\n") + next_push("ann")
+    })
+
+    batch = "BATCH 2 1\nDUE job 1 1\n"
+    expect ["OK\n", "{batch}OK\n", "OK\n{batch}"].has(heard)
+    expect send("ann", "ACK 2\n") == if heard == "OK\n" { "ERR unknown\n" } else { "OK\n" }
+    move_clock(Duration.from_ms(far))
+    expect next_push("ann") == ""
   })
 }
 
@@ -574,6 +604,19 @@ test "a repeating timer counts as one until its last ACK, and a full quota doesn
   })
 }
 
+test "no occurrence is counted again, or early, when the clock is set back and then forward" {
+  with_server(tick: "100ms", () => {
+    sign_in("ann")
+    t = now() - 150_000
+    expect send_and_tick("ann", "REPEAT r {t} 60000 forever\n") == "OK\nBATCH 1 1\nDUE r {t} 3\n"
+    move_clock(-2m)
+    expect send_until("ann", "ACK 1\n", t + 179_999) == "OK\n"
+    expect send_and_tick("ann", "") == "BATCH 2 1\nDUE r {t + 180_000} 1\n"
+    move_clock(10m)
+    expect send_and_tick("ann", "ACK 2\n") == "OK\nBATCH 3 1\nDUE r {t + 240_000} 10\n"
+  })
+}
+
 test "a REPEAT may reach the end of the year 9999, but not pass it" {
   with_server(tick: "100ms", () => {
     sign_in("ann")
@@ -607,9 +650,11 @@ type Who = ann | bob
 type Label = a | b | c
 type HoursAhead = Int where 0 <= it <= 1
 type BatchNumber = Int where 1 <= it <= 3
+type Few = Int where 1 <= it <= 3
 
 type Action =
   | set(Who, Label, HoursAhead)
+  | repeat(Who, Label, HoursAhead, interval_hours: Few, times: Few?)  // With no times, for ever.
   | cancel(Who, Label)
   | acknowledge(Who, BatchNumber)
   | reconnect(Who)
@@ -621,9 +666,31 @@ type Actions = List<Action> where it.size <= 20
 const model_quota = 2
 const hour_ms = 3_600_000
 
-data Alarm { id: Text, deadline: Int, payload: Text, batch: Int? = none }
+// So many occurrences outlast any list of actions, and so can stand for `forever`.
+const endless = 100
 
-fn Alarm.line(self, verb: Str) -> Text { "{verb} {@id} {@deadline} {@payload}\n" }
+// An alarm lists each of its occurrences: those that no batch has counted, and those in its batch.
+data Alarm {
+  id: Text,
+  payload: Text,
+  uncounted: List<Int>,
+  interval: Int? = none,
+  is_forever: Bool = false,
+  counted: List<Int> = [],
+  batch: Int? = none,
+}
+
+// Its request and its line in a list differ only in their verbs.
+fn Alarm.line(self, verb: Str, repeating_verb: Str) -> Text {
+  interval = @interval else return "{verb} {@id} {@uncounted[0]} {@payload}\n"
+  left = if @is_forever { "forever" } else { "{@uncounted.size}" }
+  "{repeating_verb} {@id} {@uncounted[0]} {interval} {left} {@payload}\n"
+}
+
+fn Alarm.batch_line(self) -> Text {
+  if @interval is none { return "FIRED {@id} {@counted[0]} {@payload}\n" }
+  "DUE {@id} {@counted[0]} {@counted.size} {@payload}\n"
+}
 
 // The alarms are in the order in which they were set. Each method returns what the client is sent.
 type Model { alarms: List<Alarm> = [], batch_count: Int = 0 }
@@ -635,28 +702,37 @@ fn Model.set(edit self, alarm: Alarm) -> Text {
   "OK\n"
 }
 
+fn Model.forget_finished(edit self) {
+  @alarms.retain(alarm => alarm.batch is not none or not alarm.uncounted.is_empty())
+}
+
 fn Model.cancel(edit self, id: Str) -> Text {
   index = @alarms.find_where(alarm => alarm.id == id) else return "ERR unknown\n"
-  if @alarms[index].batch is not none { return "ERR fired\n" }
-  _ = @alarms.remove(index)
+  if @alarms[index].uncounted.is_empty() { return "ERR fired\n" }
+  @alarms[index].uncounted.clear()
+  @forget_finished()
   "OK\n"
 }
 
 fn Model.acknowledge(edit self, number: Int) -> Text {
   if number > @batch_count { return "ERR unknown\n" }
-  @alarms.retain(alarm => alarm.batch != number)
+  for edit alarm in @alarms {
+    if alarm.batch == number { alarm.batch = none }
+  }
+
+  @forget_finished()
   "OK\n"
 }
 
 fn Model.list(self) -> Text {
-  pending = @alarms.filter(alarm => alarm.batch is none).sorted_by(alarm => alarm.id[..])
-  pending.map(alarm => alarm.line("PENDING")).join("") + "OK\n"
+  pending = @alarms.filter(alarm => not alarm.uncounted.is_empty()).sorted_by(alarm => alarm.id[..])
+  pending.map(alarm => alarm.line("PENDING", "REPEATING")).join("") + "OK\n"
 }
 
 fn Model.batch(self, number: Int) -> Text {
-  fired = @alarms.filter(alarm => alarm.batch == number).sorted_by(alarm => alarm.deadline)
+  fired = @alarms.filter(alarm => alarm.batch == number).sorted_by(alarm => alarm.counted[0])
   if fired.is_empty() { return "" }
-  "BATCH {number} {fired.size}\n" + fired.map(alarm => alarm.line("FIRED")).join("")
+  "BATCH {number} {fired.size}\n" + fired.map(alarm => alarm.batch_line()).join("")
 }
 
 fn Model.sign_in(self) -> Text {
@@ -666,7 +742,9 @@ fn Model.sign_in(self) -> Text {
 fn Model.tick(edit self, time: Int) -> Text {
   number = @batch_count + 1
   for edit alarm in @alarms {
-    if alarm.batch is none and alarm.deadline <= time {
+    if alarm.batch is none and alarm.uncounted[0] <= time {
+      alarm.counted = alarm.uncounted.filter(at => at <= time)
+      alarm.uncounted.retain(at => at > time)
       alarm.batch = number
       @batch_count = number
     }
@@ -686,17 +764,29 @@ fn compare_with_models(actions: [Action]) {
     for who in Who.all { sign_in(who.name) }
     var models = [Model {}, Model {}], hour_began = now()
     for index, action in actions {
+      // This is far from any time at which a request is made.
+      half_past = hour_began + hour_ms / 2
+      payload = "step {index}"
       match action {
         :set(who, label, hours) => {
-          // Half past the hour is far from any time at which a request is made.
-          deadline = hour_began + hours * hour_ms + hour_ms / 2
-          alarm = Alarm { id: label.name, deadline, payload: "step {index}" }
-          expect send(who.name, alarm.line("SET")) == models[Int(who)].set(alarm)
+          alarm = Alarm { id: label.name, payload, uncounted: [half_past + hours * hour_ms] }
+          expect send(who.name, alarm.line("SET", "REPEAT")) == models[Int(who)].set(alarm)
+        }
+        :repeat(who, label, hours, interval_hours, times) => {
+          interval = interval_hours * hour_ms
+          uncounted =
+            List.filled_by(times else endless, i => half_past + hours * hour_ms + i * interval)
+          alarm = Alarm { id: label.name, payload, uncounted, interval, is_forever: times is none }
+          expect send(who.name, alarm.line("SET", "REPEAT")) == models[Int(who)].set(alarm)
         }
         :cancel(who, label) =>
           expect send(who.name, "CANCEL {label.name}\n") == models[Int(who)].cancel(label.name)
-        :acknowledge(who, number) =>
-          expect send(who.name, "ACK {number}\n") == models[Int(who)].acknowledge(number)
+        :acknowledge(who, number) => {
+          // A timer that was waiting may be due at once.
+          reply = models[Int(who)].acknowledge(number)
+          expect send_until(who.name, "ACK {number}\n", now() + 2_000)
+            == reply + models[Int(who)].tick(hour_began)
+        }
         :reconnect(who) => expect reconnect(who) == models[Int(who)].sign_in()
         :pass_an_hour => {
           move_clock(1h)
@@ -720,6 +810,17 @@ fn compare_with_models(actions: [Action]) {
 test "each client is sent just what its own requests call for" (actions: Actions) {
   // Both begin with a batch, and with ids in common, so that later actions have more to act on.
   opening: List<Action> = [:set(:ann, :a, 0), :set(:bob, :a, 0), :set(:bob, :b, 1), :pass_an_hour]
+  compare_with_models(opening + actions)
+}
+
+test "each client is sent just what its own repeating timers call for" (actions: Actions) {
+  // Both begin with a timer that's waiting, and has missed an occurrence.
+  opening: List<Action> = [
+    :repeat(:ann, :a, 0, 1, none),
+    :repeat(:bob, :a, 0, 1, 3),
+    :pass_an_hour,
+    :pass_an_hour,
+  ]
   compare_with_models(opening + actions)
 }
 
@@ -781,5 +882,55 @@ test "whatever fails, even in a shutdown, a batch whose ACK was confirmed is nev
 
     batches = batches_after_recovery()
     expect batches == second or (batches == first + second and reply != "OK\n")
+  })
+}
+
+// Its first occurrence has been sent as batch 1, its second is due, and its last is at `far`.
+// Returns that batch, and the deadline of the second.
+fn start_overdue_job() -> (Text, Int) {
+  sign_in("ann")
+  interval = (far - now()) / 2 + 1_000
+  first = far - 2 * interval
+  batch = "BATCH 1 1\nDUE job {first} 1\n"
+  expect send_until("ann", "REPEAT job {first} {interval} 3\n", now() + 2_000) == "OK\n{batch}"
+  move_clock(Duration.from_ms(interval))
+  (batch, first + interval)
+}
+
+test "whatever fails as it's acknowledged and fires again, each occurrence is counted once" {
+  with_server(() => {
+    (first, deadline) = start_overdue_job()
+    heard = simulate(() => send("ann", "ACK 1\n") + next_push("ann"))
+
+    second = "BATCH 2 1\nDUE job {deadline} 1\n"
+    batches = batches_after_recovery()
+    expect batches == second
+      or (batches == first and not heard.contains("OK") and not heard.contains("BATCH"))
+    expect send_until("ann/recovered", "ACK 1\n", now() + 2_000)
+      == if batches == second { "OK\n" } else { "OK\n{second}" }
+
+    expect send("ann/recovered", "ACK 2\n") == "OK\n"
+    move_clock(Duration.from_ms(far - now()))
+    expect next_push("ann/recovered") == "BATCH 3 1\nDUE job {far} 1\n"
+    expect send("ann/recovered", "ACK 3\nCANCEL job\n") == "OK\nERR unknown\n"
+  })
+}
+
+test "whatever fails, even in a shutdown, a waiting timer whose CANCEL was confirmed fires no more" {
+  with_server(() => {
+    (first, deadline) = start_overdue_job()
+    reply = simulate(() => {
+      heard = send("ann", "CANCEL job\n")
+      restart(:shutdown)
+      heard
+    })
+
+    expect batches_after_recovery() == first
+    heard = send_until("ann/recovered", "ACK 1\n", now() + 2_000)
+    if heard == "OK\n" {
+      expect reply != "ERR unavailable\n"
+    } else {
+      expect heard == "OK\nBATCH 2 1\nDUE job {deadline} 1\n" and reply != "OK\n"
+    }
   })
 }
