@@ -9,9 +9,8 @@ spec fn refusal_for(state: State, command: Command) -> Refusal? {
       if state.holds(key) { return :exists }
       if state.timer_count(key.owner) >= max_timers { return :quota }
     }
-    :cancel(key) => {
-      if state.outboxes.has_fired(key) { return :fired }
-      if state.pending(key) is none { return :unknown }
+    :cancel(key) => if state.pending(key) is none {
+      return if state.outboxes.has_fired(key) { :fired } else { :unknown }
     }
     :acknowledge(owner, number) => if not 1 <= number <= state.last_number(owner) {
       return :unknown
@@ -23,27 +22,63 @@ spec fn refusal_for(state: State, command: Command) -> Refusal? {
 }
 
 spec fn is_fired_by(command: Command, before: State, key: Key) -> Bool {
-  command is :tick(now) and before.pending(key) is some(timer) and timer.deadline <= now
+  command is :tick(now)
+    and before.pending(key) is some(timer)
+    and timer.deadline <= now
+    and not before.outboxes.has_fired(key)
 }
 
-// A timer is pending from its SET until its CANCEL or the first tick that has reached its deadline,
-// and doesn't change meanwhile.
-spec fn is_timer_right(before: State, after: State, command: Command, key: Key) -> Bool {
-  if command is :set(set_key, deadline, payload, _)
-      and set_key == key
-      and refusal_for(before, command) is none {
-    after.pending(key) is some(timer)
-      and timer.key == key
-      and timer.deadline == deadline
-      and timer.payload == payload
-      and every other: Key {
-        if before.pending(other) is some(earlier) { earlier.serial < timer.serial }
-      }
-  } else if command == :cancel(key) or is_fired_by(command, before, key) {
-    after.pending(key) is none
+// The line that a command puts in a batch for that key, if any. `fired_at` claims what it counts.
+spec fn line_from(command: Command, before: State, key: Key) -> Timer? {
+  if command is :tick(now) and is_fired_by(command, before, key) {
+    before.pending(key)?.fired_at(now)
   } else {
-    after.pending(key) == before.pending(key)
+    none
   }
+}
+
+spec fn is_acknowledged_by(command: Command, before: State, key: Key) -> Bool {
+  command is :acknowledge(owner, number) and has_key(before.outboxes.timers(owner, number), key)
+}
+
+// A timer is pending from its SET or REPEAT until its CANCEL or the tick that counts its last
+// occurrence. Meanwhile it only changes to wait for a batch, and to go on after that batch's ACK.
+spec fn is_timer_right(before: State, after: State, command: Command, key: Key) -> Bool {
+  is_accepted = refusal_for(before, command) is none
+  match command {
+    :set(new_key, deadline, payload, _) if new_key == key and is_accepted =>
+      is_new_timer(before, after, key, deadline, none, payload)
+    :repeat(new_key, deadline, repeat, payload, _) if new_key == key and is_accepted =>
+      is_new_timer(before, after, key, deadline, repeat, payload)
+    else => if command == :cancel(key) {
+      after.pending(key) is none
+    } else if line_from(command, before, key) is some(line) {
+      after.pending(key) == line.left_waiting()
+    } else if is_acknowledged_by(command, before, key) {
+      after.pending(key) == before.pending(key)?.rest()
+    } else {
+      after.pending(key) == before.pending(key)
+    }
+  }
+}
+
+spec fn is_new_timer(
+  before: State,
+  after: State,
+  key: Key,
+  deadline: Int,
+  repeat: Repeat?,
+  payload: Str,
+) -> Bool {
+  after.pending(key) is some(timer)
+    and timer.key == key
+    and timer.deadline == deadline
+    and timer.repeat?.value == repeat
+    and timer.payload == payload
+    and timer.runs == 0
+    and every other: Key {
+      if before.pending(other) is some(earlier) { earlier.serial < timer.serial }
+    }
 }
 
 // An owner gets a batch just when a tick fires some of its timers, and keeps it until its ACK.
@@ -68,13 +103,11 @@ spec fn is_batch_of(timers: [Timer], command: Command, before: State, owner: Str
   is_in_firing_order(timers)
     and has_no_repeats(timers)
     and (every timer in timers {
-      timer.key.owner == owner
-        and is_fired_by(command, before, timer.key)
-        and before.pending(timer.key) == timer
+      timer.key.owner == owner and line_from(command, before, timer.key) == timer
     })
     and every key: Key {
       if key.owner == owner and is_fired_by(command, before, key) {
-        before.pending(key) is some(timer) and timers.has(timer)
+        line_from(command, before, key) is some(line) and timers.has(line)
       }
     }
 }
@@ -84,8 +117,8 @@ spec fn quota_taken(before: State, command: Command, owner: Str) -> Int {
   if refusal_for(before, command) is not none { return 0 }
   match command {
     :set(key, _, _, _) | :repeat(key, _, _, _, _) if key.owner == owner => 1
-    :cancel(key) if key.owner == owner => -1
-    :acknowledge(name, number) if name == owner => -before.outboxes.timers(owner, number).size
+    :cancel(key) if key.owner == owner and not before.outboxes.has_fired(key) => -1
+    :acknowledge(name, number) if name == owner => -before.finished_count(owner, number)
     else => 0
   }
 }

@@ -35,12 +35,19 @@ pub type Schedule {
 }
   claim @pending.is_valid()
   claim is_heap(@heap.items(), is_sooner)
-  // Every pending timer is in the heap.
+  // Every pending timer is in the heap, unless it's waiting to go on to another occurrence.
   claim every key: Key {
     if @pending.get(key) is some(timer) {
-      timer.key == key and timer.serial < @next_serial and @heap.items().has(entry_of(timer))
+      timer.key == key
+        and timer.serial < @next_serial
+        and if timer.is_waiting() {
+          timer.rest() is not none
+        } else {
+          @heap.items().has(entry_of(timer))
+        }
     }
   }
+  claim @repeating_count == @pending.entries().sum(entry => repeating_in(entry.value))
 
 pub fn Schedule.new() -> Schedule { Schedule {} }
 
@@ -61,6 +68,8 @@ pub fn Schedule.add(
     @pending.get(key) is some(timer)
       and timer.deadline == deadline
       and timer.payload == payload
+      and timer.repeat?.value == repeat
+      and not timer.is_waiting()
       // It goes after every timer that was set before it.
       and every other: Key {
         if (old @pending).get(other) is some(earlier) { earlier.serial < timer.serial }
@@ -81,6 +90,7 @@ pub fn Schedule.add(
 
 // Adds a timer that already has its serial, as one from a snapshot does.
 pub fn Schedule.restore(edit self, timer: Timer) {
+  proved require if timer.is_waiting() { timer.rest() is not none }
   claim @pending.get(timer.key) == timer
   claim every other: Key {
     other == timer.key or @pending.get(other) == (old @pending).get(other)
@@ -94,6 +104,12 @@ pub fn Schedule.restore(edit self, timer: Timer) {
 
 // Moves a waiting timer on to its next occurrence. Returns false if no timer has that key.
 pub fn Schedule.resume(edit self, key: Key) -> Bool {
+  claim result == (old @pending).has(key)
+  claim @pending.get(key) == (old @pending).get(key)?.rest()
+  claim every other: Key {
+    other == key or @pending.get(other) == (old @pending).get(other)
+  }
+
   timer = @pending.get(key) else return false
   @restore(timer.rest() else panic("a timer only waits if it has an occurrence left"))
   true
@@ -116,24 +132,29 @@ pub fn Schedule.remove(edit self, key: Key) -> Timer? {
 
 // Returns the deadline of the heap's first entry, before which nothing is due.
 pub fn Schedule.first_deadline(self) -> Deadline? {
-  // **The heap.** Its first entry is never later than any pending deadline.
+  // **The heap.** Its first entry is never later than the deadline of any timer that may fire.
   claim every key: Key {
-    if @pending.get(key) is some(timer) { result is some(first) and first <= timer.deadline }
+    if @pending.get(key) is some(timer) and not timer.is_waiting() {
+      result is some(first) and first <= timer.deadline
+    }
   }
 
   @heap.peek()?.deadline
 }
 
+// What a tick at `now` puts in a batch for that key, if anything.
+pub spec fn Schedule.line_at(self, key: Key, now: Int) -> Timer? {
+  timer = try @pending.get(key)
+  if timer.is_due(now) { timer.fired_at(now) } else { none }
+}
+
 // Returns the timers that are due at `now`, in the order in which they fire. Those that have later
 // occurrences stay, and are waiting. The others are removed.
 pub fn Schedule.take_due(edit self, now: Int) -> List<Timer> {
-  claim every timer in result {
-    timer.deadline <= now and (old @pending).get(timer.key) == timer
-  }
-
+  claim every line in result { (old self).line_at(line.key, now) == line }
   claim every key: Key {
-    if (old @pending).get(key) is some(timer) and timer.deadline <= now {
-      result.has(timer) and not @pending.has(key)
+    if (old self).line_at(key, now) is some(line) {
+      result.has(line) and @pending.get(key) == line.left_waiting()
     } else {
       @pending.get(key) == (old @pending).get(key)
     }
@@ -143,15 +164,15 @@ pub fn Schedule.take_due(edit self, now: Int) -> List<Timer> {
 
   var due = List<Timer>()
   while @first_deadline() is some(first) and first <= now {
-    invariant every timer in due {
-      timer.deadline <= now
-        and (old @pending).get(timer.key) == timer
-        and not @pending.has(timer.key)
+    invariant every line in due {
+      (old self).line_at(line.key, now) == line
+        and @pending.get(line.key) == line.left_waiting()
+        and if @pending.get(line.key) is some(timer) { timer.is_waiting() }
     }
 
     invariant every key: Key {
       @pending.get(key) == (old @pending).get(key)
-        or (not @pending.has(key) and (old @pending).get(key) is some(timer) and due.has(timer))
+        or ((old self).line_at(key, now) is some(line) and due.has(line))
     }
 
     // What has been taken comes before all that remains, which is why `due` is in order.
@@ -169,7 +190,7 @@ pub fn Schedule.take_due(edit self, now: Int) -> List<Timer> {
 // No pending timer has to fire before this one.
 spec fn Schedule.is_first(self, timer: Timer) -> Bool {
   every key: Key {
-    if @pending.get(key) is some(other) { may_precede(timer, other) }
+    if @pending.get(key) is some(other) and not other.is_waiting() { may_precede(timer, other) }
   }
 }
 
@@ -177,6 +198,7 @@ spec fn Schedule.is_first(self, timer: Timer) -> Bool {
 fn Schedule.pop(edit self) -> Timer? {
   claim if result is some(timer) {
     (old @pending).get(timer.key) == timer
+      and not timer.is_waiting()
       and not @pending.has(timer.key)
       and (old self).first_deadline() == timer.deadline
       and (old self).is_first(timer)

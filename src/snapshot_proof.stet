@@ -4,22 +4,26 @@ part of state
 // ## What one row says
 
 spec fn Row.pending_after(self, before: Timer?, key: Key) -> Timer? {
-  if self is :pending(timer) and timer.key == key { timer } else { before }
+  match self {
+    :pending(timer) | :waiting(_, timer) if timer.key == key => timer
+    else => before
+  }
 }
 
 spec fn Row.last_number_after(self, before: Int, owner: Str) -> Int {
   match self {
     :last_batch(name, number) if name == owner => max(before, number)
-    :fired(number, timer) if timer.key.owner == owner => max(before, number)
+    :fired(number, timer) | :waiting(number, timer) if timer.key.owner == owner =>
+      max(before, number)
     else => before
   }
 }
 
 spec fn Row.timers_for(self, owner: Str, number: Int) -> [Timer] {
-  if self is :fired(batch, timer) and batch == number and timer.key.owner == owner {
-    [timer]
-  } else {
-    []
+  match self {
+    :fired(batch, timer) | :waiting(batch, timer)
+      if batch == number and timer.key.owner == owner => [timer]
+    else => []
   }
 }
 
@@ -58,9 +62,25 @@ spec fn has_nothing_for(rows: [Row], owner: Str) -> Bool {
     and every number: Int { fired_in(rows, owner, number).is_empty() }
 }
 
-// They say the same of everything but this owner's outbox.
+// The rows have every pending timer, but for those that are waiting and whose lines aren't saved
+// yet.
+spec fn State.has_pending_in(self, rows: [Row]) -> Bool {
+  (every key: Key {
+    pending_in(rows, key) == @pending(key)
+      or (pending_in(rows, key) is none and @outboxes.has_fired(key))
+  })
+    and every owner: Text {
+      every number: Int {
+        every line in fired_in(rows, owner, number) {
+          pending_in(rows, line.key) == @pending(line.key)
+        }
+      }
+    }
+}
+
+// They say the same of every outbox but this owner's.
 spec fn differ_only_for(before: [Row], after: [Row], owner: Str) -> Bool {
-  (every key: Key { pending_in(after, key) == pending_in(before, key) }) and every name: Text {
+  every name: Text {
     name == owner
       or (last_number_in(after, name) == last_number_in(before, name) and every number: Int {
         fired_in(after, name, number) == fired_in(before, name, number)
@@ -68,7 +88,7 @@ spec fn differ_only_for(before: [Row], after: [Row], owner: Str) -> Bool {
   }
 }
 
-// The only difference is that these timers have been added to that batch.
+// The only difference in the outboxes is that these timers have been added to that batch.
 spec fn has_gained(before: [Row], after: [Row], owner: Str, number: Int, timers: [Timer]) -> Bool {
   differ_only_for(before, after, owner)
     and last_number_in(after, owner) == last_number_in(before, owner)

@@ -7,7 +7,7 @@ import ./ids { Ids, same_keys_give_same_count }
 import ./outbox { Batch, Outbox, ends_before, is_one_page }
 import ./outboxes { Outboxes }
 import ./schedule { Schedule }
-import ./timer { Deadline, Key, Repeat, Timer, has_no_repeats, is_in_firing_order }
+import ./timer { Deadline, Key, Repeat, Timer, has_key, has_no_repeats, is_in_firing_order }
 
 pub type Refusal =
   | exists       // The client already has a timer with that id.
@@ -28,9 +28,17 @@ pub type State {
   claim every key: Key {
     @ids_in_use.has(key) == (@schedule.pending.has(key) or @outboxes.has_fired(key))
   }
-  // A timer that's in a batch isn't pending as well, so it can't fire again.
+  // A pending timer is waiting just while it's in a batch, so it can't fire into a second one.
   claim every key: Key {
-    not (@schedule.pending.has(key) and @outboxes.has_fired(key))
+    if @schedule.pending.get(key) is some(timer) { timer.is_waiting() == @outboxes.has_fired(key) }
+  }
+  // It's the same timer in both places, so it will go on from just after what its line counts.
+  claim every owner: Text {
+    every number: Int {
+      every line in @outboxes.timers(owner, number) {
+        if @schedule.pending.get(line.key) is some(timer) { timer == line }
+      }
+    }
   }
   // **Never twice.** No batch changes, none comes back after it's gone, and no number is reused.
   claim every method except [restore] {
@@ -56,6 +64,11 @@ pub spec fn State.holds(self, key: Key) -> Bool {
 
 // How much of its quota an owner has used.
 pub spec fn State.timer_count(self, owner: Str) -> Int { @ids_in_use.count(owner) }
+
+// How many of a batch's timers have no occurrence left, and so end with its ACK.
+pub spec fn State.finished_count(self, owner: Str, number: Int) -> Int {
+  @outboxes.timers(owner, number).count(line => not @schedule.pending.has(line.key))
+}
 
 // The only change to the counts is that this owner's has grown by `change`.
 pub spec fn State.counts_differ_by(self, before: State, owner: Str, change: Int) -> Bool {
@@ -94,6 +107,8 @@ pub fn State.set(
     @pending(key) is some(timer)
       and timer.deadline == deadline
       and timer.payload == payload
+      and timer.repeat?.value == repeat
+      and not timer.is_waiting()
       // Of the timers with its deadline, it will be the last to fire.
       and every other: Key {
         if (old self).pending(other) is some(earlier) { earlier.serial < timer.serial }
@@ -120,7 +135,11 @@ pub fn State.cancel(edit self, key: Key) {
   }
 
   claim every other: Key { other == key or @pending(other) == (old self).pending(other) }
-  claim @counts_differ_by(old self, key.owner, if succeeds { -1 } else { 0 })
+  claim @counts_differ_by(
+    old self,
+    key.owner,
+    if succeeds and not @outboxes.has_fired(key) { -1 } else { 0 },
+  )
   claim identical(@outboxes, old @outboxes)
 
   timer = @schedule.remove(key) else {
@@ -133,13 +152,13 @@ pub fn State.cancel(edit self, key: Key) {
 
 // Fires the timers that are due at `now`, as one batch for each owner. Returns those owners.
 pub fn State.tick(edit self, now: Int) -> List<Text> {
-  // **Never lost.** Each timer that's due moves to its owner's next batch, and the others stay.
+  // **Never lost.** Each timer that's due goes into its owner's next batch, and the others stay.
   claim every key: Key {
-    if (old self).pending(key) is some(timer) and timer.deadline <= now {
-      @pending(key) is none
+    if (old @schedule).line_at(key, now) is some(line) {
+      @pending(key) == line.left_waiting()
         and result.has(key.owner)
         and @outboxes.last_batch(key.owner) is some(batch)
-        and batch.timers.value.has(timer)
+        and batch.timers.value.has(line)
     } else {
       @pending(key) == (old self).pending(key)
     }
@@ -155,7 +174,7 @@ pub fn State.tick(edit self, now: Int) -> List<Text> {
         and every timer in batch.timers.value {
           timer.key.owner == owner
             and timer.deadline <= now
-            and (old self).pending(timer.key) == timer
+            and (old @schedule).line_at(timer.key, now) == timer
         }
     } else {
       @outboxes.is_same_for(old @outboxes, owner)
@@ -165,7 +184,7 @@ pub fn State.tick(edit self, now: Int) -> List<Text> {
   // No batch is made for an owner that has nothing due.
   claim every owner in result {
     any key: Key {
-      key.owner == owner and (old self).pending(key) is some(timer) and timer.deadline <= now
+      key.owner == owner and (old self).pending(key) is some(timer) and timer.is_due(now)
     }
   }
 
@@ -187,17 +206,65 @@ pub fn State.acknowledge(edit self, owner: Str, number: Int) {
     }
   }
 
-  claim identical(@schedule, old @schedule)
+  // Only the timers that were waiting for this batch move on.
+  claim every key: Key {
+    if has_key((old @outboxes).timers(owner, number), key) {
+      @pending(key) == (old self).pending(key)?.rest()
+    } else {
+      @pending(key) == (old self).pending(key)
+    }
+  }
+
   claim succeeds or fails Refusal.unknown
   claim every name: Text { @last_number(name) == (old self).last_number(name) }
-  claim @counts_differ_by(old self, owner, -(old @outboxes).timers(owner, number).size)
+  claim @counts_differ_by(old self, owner, -(old self).finished_count(owner, number))
 
   if not 1 <= number <= @outboxes.last_number(owner) { fail Refusal.unknown }
   batch = @outboxes.remove(owner, number) else return
-  for timer in batch.timers.value {
-    goes_on = timer.is_waiting() and @schedule.resume(timer.key)
-    if not goes_on { @ids_in_use.remove(timer.key) }
+  release(owner, batch.timers.value, edit @schedule, edit @ids_in_use)
+}
+
+// Lets the timers of an acknowledged batch go on to their next occurrences, or frees their ids.
+fn release(owner: Str, lines: [Timer], edit schedule: Schedule, edit ids: Ids) {
+  proved require has_no_repeats(lines) and every line in lines {
+    line.key.owner == owner
+      and ids.has(line.key)
+      and if schedule.pending.has(line.key) { line.is_waiting() }
   }
+
+  claim is_released(owner, lines, old schedule, schedule, old ids, ids)
+
+  for at, line in lines {
+    invariant is_released(owner, lines[..at], old schedule, schedule, old ids, ids)
+
+    goes_on = line.is_waiting() and schedule.resume(line.key)
+    if not goes_on { ids.remove(line.key) }
+  }
+}
+
+spec fn is_released(
+  owner: Str,
+  lines: [Timer],
+  before: Schedule,
+  after: Schedule,
+  ids_before: Ids,
+  ids_after: Ids,
+) -> Bool {
+  (every key: Key {
+    if has_key(lines, key) {
+      after.pending.get(key) == before.pending.get(key)?.rest()
+        and after.pending.has(key) == before.pending.has(key)
+        and ids_after.has(key) == before.pending.has(key)
+    } else {
+      after.pending.get(key) == before.pending.get(key)
+        and ids_after.has(key) == ids_before.has(key)
+    }
+  })
+    and every name: Text {
+      ids_after.count(name)
+        == ids_before.count(name)
+          - if name == owner { lines.count(line => not before.pending.has(line.key)) } else { 0 }
+    }
 }
 
 // These are an owner's unacknowledged batches that come after the number `after`. The only ones
@@ -294,7 +361,9 @@ fn State.save_rows(self, save: fn(take Row)) -> ProofOnly<List<Row>> {
   for entry in @schedule.pending.iter() {
     invariant every later in _rest.entries() { @pending(later.key) == later.value }
     invariant every key: Key {
-      pending_in(saved, key) == @pending(key) or any later in _rest.entries() { later.key == key }
+      pending_in(saved, key) == @pending(key)
+        or (pending_in(saved, key) is none
+          and (@outboxes.has_fired(key) or any later in _rest.entries() { later.key == key }))
     }
 
     invariant every owner: Text { has_nothing_for(saved, owner) }
@@ -303,7 +372,7 @@ fn State.save_rows(self, save: fn(take Row)) -> ProofOnly<List<Row>> {
   }
 
   for owner, outbox in @outboxes.by_owner {
-    invariant every key: Key { pending_in(saved, key) == @pending(key) }
+    invariant @has_pending_in(saved)
     invariant every name: Text {
       if _rest.has(name) { has_nothing_for(saved, name) } else { @has_outbox_in(saved, name) }
     }
@@ -322,8 +391,9 @@ fn State.save_outbox(
   edit saved: ProofOnly<List<Row>>,
 ) {
   proved require @outboxes.by_owner.get(owner) is some(own) and identical(own, outbox)
-  proved require has_nothing_for(saved, owner)
+  proved require has_nothing_for(saved, owner) and @has_pending_in(saved)
   claim @has_outbox_in(saved, owner) and differ_only_for(old saved, saved, owner)
+  claim @has_pending_in(saved)
 
   save_row(:last_batch(owner, outbox.last_number), save, edit saved)
   batches = outbox.batches.iter()
@@ -331,6 +401,7 @@ fn State.save_outbox(
   for entry in batches {
     invariant differ_only_for(old saved, saved, owner)
       and last_number_in(saved, owner) == outbox.last_number
+    invariant @has_pending_in(saved)
     invariant every i in 0.._rest.entries().size {
       every j in 0..i { _rest.entries()[j].key < _rest.entries()[i].key }
     }
@@ -356,12 +427,15 @@ fn State.save_batch(
   save: fn(take Row),
   edit saved: ProofOnly<List<Row>>,
 ) {
-  proved require every timer in batch.timers.value { timer.key.owner == owner }
+  proved require batch.timers.value == @outboxes.timers(owner, batch.number)
+  proved require @has_pending_in(saved)
   proved require batch.number <= last_number_in(saved, owner)
   claim has_gained(old saved, saved, owner, batch.number, batch.timers.value)
+  claim @has_pending_in(saved)
 
   for at, timer in batch.timers.value {
     invariant has_gained(old saved, saved, owner, batch.number, batch.timers.value[..at])
+    invariant @has_pending_in(saved)
 
     if timer.is_waiting() and @schedule.pending.has(timer.key) {
       save_row(:waiting(batch.number, timer), save, edit saved)

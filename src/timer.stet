@@ -46,13 +46,34 @@ pub Timer is Bytes
 // A timer doesn't fire again until the batch that counts its runs is acknowledged.
 pub fn Timer.is_waiting(self) -> Bool { @runs > 0 }
 
+pub spec fn Timer.is_due(self, now: Int) -> Bool { not @is_waiting() and @deadline <= now }
+
+// The time of a repeating timer's occurrence. They're numbered from 0.
+pub spec fn Repeat.time_of(self, deadline: Int, index: Int) -> Int { deadline + index * @interval }
+
+pub spec fn Timer.has_occurrence(self, index: Int) -> Bool {
+  @repeat is some(repeat)
+    and index >= 0
+    and repeat.time_of(@deadline, index) <= max_deadline
+    and if repeat.times is :exactly(count) { index < count }
+}
+
 // Returns how many of the times `first`, `first + interval` and so on are at or before `end`.
 fn count_until(first: Deadline, interval: Interval, end: Int) -> Size {
+  claim never panics
+  claim every index: Int {
+    if index >= 0 {
+      (index < result) == (first + index * interval <= min(end, max_deadline))
+    }
+  }
+
   if end < first { 0 } else { (min(end, max_deadline) - first) / interval + 1 }
 }
 
 // Returns false if it asks for an occurrence after the year 9999.
 pub fn Repeat.fits(self, deadline: Deadline) -> Bool {
+  claim result == if @times is :exactly(count) { @time_of(deadline, count - 1) <= max_deadline }
+
   match @times {
     :exactly(count) => count <= count_until(deadline, @interval, max_deadline)
     :forever => true
@@ -61,6 +82,21 @@ pub fn Repeat.fits(self, deadline: Deadline) -> Bool {
 
 // Returns the timer as it goes into the batch of a tick at `now`.
 pub fn Timer.fired_at(take self, now: Int) -> Timer {
+  claim never panics
+  claim result == Timer { ..old self, runs: result.runs }
+
+  // **Runs** are just the occurrences that the tick has reached.
+  claim if result.repeat is some(repeat) {
+    every index: Int {
+      (0 <= index < result.runs)
+        == (result.has_occurrence(index) and repeat.time_of(result.deadline, index) <= now)
+    }
+  } else {
+    result == old self
+  }
+
+  claim if result.repeat is not none and result.deadline <= now { result.is_waiting() }
+
   repeat = @repeat else return self
   reached = count_until(@deadline, repeat.interval, now)
   runs = if repeat.times is :exactly(count) { min(count, reached) } else { reached }
@@ -69,14 +105,39 @@ pub fn Timer.fired_at(take self, now: Int) -> Timer {
 
 // Returns a timer for the occurrences that come after its runs, or none if there aren't any.
 pub fn Timer.rest(self) -> Timer? {
+  claim never panics
+  claim (result is not none) == @has_occurrence(@runs)
+
+  // **No drift.** It's the same timer, from its first occurrence that isn't one of the runs.
+  claim if result is some(rest) {
+    rest.key == @key
+      and rest.serial == @serial
+      and rest.payload == @payload
+      and not rest.is_waiting()
+      and @repeat is some(was)
+      and rest.repeat is some(repeat)
+      and rest.deadline == was.time_of(@deadline, @runs)
+      and repeat.interval == was.interval
+      and match was.times {
+        :exactly(count) => repeat.times is :exactly(left) and left == count - @runs
+        :forever => repeat.times is :forever
+      }
+  }
+
   repeat = try @repeat
-  deadline = try Deadline.of(@deadline + @runs * repeat.interval)
+  if @runs >= count_until(@deadline, repeat.interval, max_deadline) { return none }
+  deadline = @deadline + @runs * repeat.interval
   times: Times = match repeat.times {
     :exactly(count) => :exactly(try Count.of(count - @runs))
     :forever => :forever
   }
 
   Timer { ..self, deadline, repeat: Frozen.of(Repeat { ..repeat.value, times }), runs: 0 }
+}
+
+// What's still pending of a timer that has just fired: all of it if it has more occurrences.
+pub spec fn Timer.left_waiting(self) -> Timer? {
+  if @rest() is none { none } else { self }
 }
 
 // Timers fire by deadline, and then in the order in which they were set.
