@@ -1,7 +1,7 @@
 // Runs commands on the State one at a time. Each is on disk before its caller gets an answer, and a
 // restart runs them again. A query only sees what's on disk, so no batch is sent that a crash could
 // undo, and then make again with other timers.
-part privacy, promises
+part occurrences, privacy, promises
 
 import bytes { Bytes }
 import error

@@ -1,0 +1,90 @@
+// Says what becomes of each occurrence of a repeating timer, by its time, as its owner would see
+// it. That doesn't depend on how the rules count or move a timer. The server runs none of this.
+part of engine
+
+// Which of a timer's occurrences is at that time, if any is.
+spec fn index_at(timer: Timer, time: Int) -> Int? {
+  repeat = try timer.repeat
+  index = (time - timer.deadline) / repeat.interval
+  if timer.has_occurrence(index) and repeat.time_of(timer.deadline, index) == time {
+    index
+  } else {
+    none
+  }
+}
+
+spec fn is_in_runs(timer: Timer, time: Int) -> Bool {
+  index_at(timer, time) is some(index) and index < timer.runs
+}
+
+spec fn is_after_runs(timer: Timer, time: Int) -> Bool {
+  index_at(timer, time) is some(index) and index >= timer.runs
+}
+
+// The timer has an occurrence at that time, which no batch has counted.
+spec fn is_owed(state: State, key: Key, time: Int) -> Bool {
+  state.pending(key) is some(timer) and is_after_runs(timer, time)
+}
+
+spec fn is_newly_counted(before: State, after: State, key: Key, time: Int) -> Bool {
+  number = after.last_number(key.owner)
+  number > before.last_number(key.owner) and any line in after.outboxes.timers(key.owner, number) {
+    line.key == key and is_in_runs(line, time)
+  }
+}
+
+// Only its REPEAT adds an occurrence, and only its CANCEL drops one. Otherwise one stops being owed
+// just when a batch counts it, and that takes a tick that has reached it.
+spec fn is_accounted_for(
+  before: State,
+  after: State,
+  command: Command,
+  key: Key,
+  time: Int,
+) -> Bool {
+  if is_newly_counted(before, after, key, time) {
+    is_owed(before, key, time)
+      and not is_owed(after, key, time)
+      and command is :tick(now)
+      and time <= now
+  } else if command == :cancel(key) {
+    not is_owed(after, key, time)
+  } else if command is :repeat(new_key, _, _, _, _)
+      and new_key == key
+      and refusal_for(before, command) is none {
+    not is_owed(before, key, time)
+  } else {
+    is_owed(after, key, time) == is_owed(before, key, time)
+  }
+}
+
+// `apply` claims these two requirements of every command.
+pub proof fn each_occurrence_is_counted_once(
+  before: State,
+  after: State,
+  command: Command,
+  key: Key,
+  time: Int,
+) {
+  require is_timer_right(before, after, command, key)
+  require are_batches_right(before, after, command, key.owner)
+  claim is_accounted_for(before, after, command, key, time)
+
+  if before.pending(key) is some(timer) {
+    rest_has_the_later_times(timer, time)
+    if command is :tick(now) and not timer.is_waiting() {
+      a_tick_splits_the_times(timer, now, time)
+    }
+  }
+}
+
+proof fn rest_has_the_later_times(timer: Timer, time: Int) {
+  claim (timer.rest() is some(rest) and is_after_runs(rest, time)) == is_after_runs(timer, time)
+}
+
+proof fn a_tick_splits_the_times(timer: Timer, now: Int, time: Int) {
+  require not timer.is_waiting() and Int.min_value() <= now <= Int.max_value()
+  claim is_in_runs(timer.fired_at(now), time) == (is_after_runs(timer, time) and time <= now)
+  claim (timer.fired_at(now).left_waiting() is some(left) and is_after_runs(left, time))
+    == (is_after_runs(timer, time) and time > now)
+}
