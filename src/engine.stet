@@ -1,5 +1,5 @@
 // Runs commands on the State one at a time. Each is on disk before its caller gets an answer, and a
-// restart runs them again. A query only sees what's on disk, so no batch is sent that a crash could
+// restart runs them again. A page only shows what's on disk, so no batch is sent that a crash could
 // undo, and then make again with other timers.
 part occurrences, privacy, promises
 

@@ -12,7 +12,7 @@ import ./timer { Deadline, Key, Repeat, Timer, has_key, has_no_repeats, is_in_fi
 pub type Refusal =
   | exists       // The client already has a timer with that id.
   | unknown      // The client has no such timer or batch.
-  | fired        // The timer is already in a batch, so it's too late to cancel it.
+  | fired        // All that's left of the timer is in a batch, so it's too late to cancel it.
   | quota        // The client has as many timers as it may.
   | nothing_due  // A tick would fire no timer.
 
@@ -20,8 +20,9 @@ pub type State {
   pub readonly schedule: Schedule = Schedule(),
   pub readonly outboxes: Outboxes = Outboxes(),
 
-  // Each client's ids, from when they're set until they're cancelled or acknowledged. One that has
-  // fired stays in use, or a SET that's repeated after a lost reply could wake its client twice.
+  // Each client's ids, from when they're set until they're neither pending nor in a batch. One that
+  // has fired stays in use, or a SET that's repeated after a lost reply could wake its client
+  // twice.
   ids_in_use: Ids = Ids(),
 }
   // The ids in use are exactly those of the timers that are pending or in a batch.

@@ -172,6 +172,8 @@ fn run_changes(edit connection: listener.Connection, session: Session, first: Ch
     commands.push(command_for(session, change))
   }
 
+  // If the engine can't say, it isn't safe to add a timer. Asking it is a wait, in which a newer
+  // connection may sign in.
   has_room = not commands.any(engine.adds_timer) or (engine.has_room_for_timers() catch _ { false })
   check_not_replaced(session)
   lines = if has_room { execute(commands) } else { execute_without_adding(commands) }
