@@ -37,3 +37,4 @@ None.
 - A repeating timer doesn't fire while its line is unacknowledged. The occurrences that it misses, for that or any other reason, are counted in its next line.
 - LIST shows a repeating timer, and CANCEL accepts it, while it has an occurrence that no batch has counted, even if it's waiting.
 - A repeating timer holds its id, and counts as one timer, until it has no occurrence left and no unacknowledged line. A full quota or memory never stops it repeating.
+- Memory is short 500 bytes sooner for each repeating timer, since that much is kept free for it to fire.
