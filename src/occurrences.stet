@@ -17,13 +17,11 @@ spec fn is_in_runs(timer: Timer, time: Int) -> Bool {
   index_at(timer, time) is some(index) and index < timer.runs
 }
 
-spec fn is_after_runs(timer: Timer, time: Int) -> Bool {
-  index_at(timer, time) is some(index) and index >= timer.runs
-}
+spec fn occurs_at(timer: Timer, time: Int) -> Bool { index_at(timer, time) is not none }
 
 // The timer has an occurrence at that time, which no batch has counted.
 spec fn is_owed(state: State, key: Key, time: Int) -> Bool {
-  state.pending(key) is some(timer) and is_after_runs(timer, time)
+  state.pending(key) is some(timer) and occurs_at(timer, time)
 }
 
 spec fn is_newly_counted(before: State, after: State, key: Key, time: Int) -> Bool {
@@ -70,21 +68,21 @@ pub proof fn each_occurrence_is_counted_once(
   require are_batches_right(before, after, command, key.owner)
   claim is_accounted_for(before, after, command, key, time)
 
-  if before.pending(key) is some(timer) {
-    rest_has_the_later_times(timer, time)
-    if command is :tick(now) and not timer.is_waiting() {
-      a_tick_splits_the_times(timer, now, time)
-    }
+  if before.pending(key) is some(timer) and command is :tick(now) {
+    a_tick_splits_the_times(timer, now, time)
   }
 }
 
-proof fn rest_has_the_later_times(timer: Timer, time: Int) {
-  claim (timer.rest() is some(rest) and is_after_runs(rest, time)) == is_after_runs(timer, time)
+proof fn rest_has_the_later_times(line: Timer, time: Int) {
+  claim (line.rest() is some(rest) and occurs_at(rest, time))
+    == (occurs_at(line, time) and not is_in_runs(line, time))
 }
 
 proof fn a_tick_splits_the_times(timer: Timer, now: Int, time: Int) {
-  require not timer.is_waiting() and Int.min_value() <= now <= Int.max_value()
-  claim is_in_runs(timer.fired_at(now), time) == (is_after_runs(timer, time) and time <= now)
-  claim (timer.fired_at(now).left_waiting() is some(left) and is_after_runs(left, time))
-    == (is_after_runs(timer, time) and time > now)
+  require Int.min_value() <= now <= Int.max_value()
+  claim is_in_runs(timer.fired_at(now), time) == (occurs_at(timer, time) and time <= now)
+  claim (timer.fired_at(now).rest() is some(rest) and occurs_at(rest, time))
+    == (occurs_at(timer, time) and time > now)
+
+  rest_has_the_later_times(timer.fired_at(now), time)
 }

@@ -53,9 +53,9 @@ spec fn is_timer_right(before: State, after: State, command: Command, key: Key) 
     else => if command == :cancel(key) {
       after.pending(key) is none
     } else if line_from(command, before, key) is some(line) {
-      after.pending(key) == line.left_waiting()
+      after.pending(key) == line.rest()
     } else if is_acknowledged_by(command, before, key) {
-      after.pending(key) == before.pending(key)?.rest()
+      after.pending(key) == before.pending(key)?.resumed()
     } else {
       after.pending(key) == before.pending(key)
     }

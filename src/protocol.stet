@@ -84,9 +84,8 @@ pub fn fired_line(timer: Timer) -> Text {
 
 pub fn pending_line(timer: Timer) -> Text {
   repeat = timer.repeat else return line_for("PENDING", timer, "")
-  rest = timer.rest() else panic("a pending timer has an occurrence left")
-  left = if repeat.times is :exactly(count) { "{count - timer.runs}" } else { "forever" }
-  line_for("REPEATING", rest, " {repeat.interval} {left}")
+  left = if repeat.times is :exactly(count) { "{count}" } else { "forever" }
+  line_for("REPEATING", timer, " {repeat.interval} {left}")
 }
 
 // Each word in `details` has a space before it.

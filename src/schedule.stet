@@ -1,5 +1,6 @@
 // The pending timers of all clients, and the heap that says which falls due next. A repeating timer
 // stays here until a batch counts its last occurrence, but it's out of the heap while it's waiting.
+// Its deadline here is always that of the first occurrence that no batch has counted.
 import sorted { SortedMap, is_ascending }
 import ./timer { Deadline, Key, Repeat, Timer, has_no_repeats, is_in_firing_order, may_precede }
 
@@ -40,11 +41,7 @@ pub type Schedule {
     if @pending.get(key) is some(timer) {
       timer.key == key
         and timer.serial < @next_serial
-        and if timer.is_waiting() {
-          timer.rest() is not none
-        } else {
-          @heap.items().has(entry_of(timer))
-        }
+        and (timer.is_waiting() or @heap.items().has(entry_of(timer)))
     }
   }
   claim @repeating_count == @pending.entries().sum(entry => repeating_in(entry.value))
@@ -90,7 +87,6 @@ pub fn Schedule.add(
 
 // Adds a timer that already has its serial, as one from a snapshot does.
 pub fn Schedule.restore(edit self, timer: Timer) {
-  proved require if timer.is_waiting() { timer.rest() is not none }
   claim @pending.get(timer.key) == timer
   claim every other: Key {
     other == timer.key or @pending.get(other) == (old @pending).get(other)
@@ -102,16 +98,16 @@ pub fn Schedule.restore(edit self, timer: Timer) {
   @next_serial = max(@next_serial, timer.serial + 1)
 }
 
-// Moves a waiting timer on to its next occurrence. Returns false if no timer has that key.
+// Lets a waiting timer fire again. Returns false if no timer has that key.
 pub fn Schedule.resume(edit self, key: Key) -> Bool {
   claim result == (old @pending).has(key)
-  claim @pending.get(key) == (old @pending).get(key)?.rest()
+  claim @pending.get(key) == (old @pending).get(key)?.resumed()
   claim every other: Key {
     other == key or @pending.get(other) == (old @pending).get(other)
   }
 
   timer = @pending.get(key) else return false
-  @restore(timer.rest() else panic("a timer only waits if it has an occurrence left"))
+  @restore(timer.resumed())
   true
 }
 
@@ -154,7 +150,7 @@ pub fn Schedule.take_due(edit self, now: Int) -> List<Timer> {
   claim every line in result { (old self).line_at(line.key, now) == line }
   claim every key: Key {
     if (old self).line_at(key, now) is some(line) {
-      result.has(line) and @pending.get(key) == line.left_waiting()
+      result.has(line) and @pending.get(key) == line.rest()
     } else {
       @pending.get(key) == (old @pending).get(key)
     }
@@ -166,7 +162,7 @@ pub fn Schedule.take_due(edit self, now: Int) -> List<Timer> {
   while @first_deadline() is some(first) and first <= now {
     invariant every line in due {
       (old self).line_at(line.key, now) == line
-        and @pending.get(line.key) == line.left_waiting()
+        and @pending.get(line.key) == line.rest()
         and if @pending.get(line.key) is some(timer) { timer.is_waiting() }
     }
 
@@ -180,7 +176,7 @@ pub fn Schedule.take_due(edit self, now: Int) -> List<Timer> {
     invariant every timer in due { @is_first(timer) }
 
     timer = (@pop() else continue).fired_at(now)
-    if timer.rest() is not none { @restore(timer) }
+    if timer.rest() is some(rest) { @restore(rest) }
     due.push(timer)
   }
 

@@ -5,7 +5,8 @@ part of state
 
 spec fn Row.pending_after(self, before: Timer?, key: Key) -> Timer? {
   match self {
-    :pending(timer) | :waiting(_, timer) if timer.key == key => timer
+    :pending(timer) if timer.key == key => timer
+    :waiting(_, line) if line.key == key => line.rest()
     else => before
   }
 }

@@ -33,11 +33,11 @@ pub type State {
   claim every key: Key {
     if @schedule.pending.get(key) is some(timer) { timer.is_waiting() == @outboxes.has_fired(key) }
   }
-  // It's the same timer in both places, so it will go on from just after what its line counts.
+  // What's pending of it goes on from just after what its line counts.
   claim every owner: Text {
     every number: Int {
       every line in @outboxes.timers(owner, number) {
-        if @schedule.pending.get(line.key) is some(timer) { timer == line }
+        if @schedule.pending.get(line.key) is some(timer) { timer == line.rest() }
       }
     }
   }
@@ -156,7 +156,7 @@ pub fn State.tick(edit self, now: Int) -> List<Text> {
   // **Never lost.** Each timer that's due goes into its owner's next batch, and the others stay.
   claim every key: Key {
     if (old @schedule).line_at(key, now) is some(line) {
-      @pending(key) == line.left_waiting()
+      @pending(key) == line.rest()
         and result.has(key.owner)
         and @outboxes.last_batch(key.owner) is some(batch)
         and batch.timers.value.has(line)
@@ -207,10 +207,10 @@ pub fn State.acknowledge(edit self, owner: Str, number: Int) {
     }
   }
 
-  // Only the timers that were waiting for this batch move on.
+  // Only the timers that were waiting for this batch change, and they only stop waiting.
   claim every key: Key {
     if has_key((old @outboxes).timers(owner, number), key) {
-      @pending(key) == (old self).pending(key)?.rest()
+      @pending(key) == (old self).pending(key)?.resumed()
     } else {
       @pending(key) == (old self).pending(key)
     }
@@ -253,7 +253,7 @@ spec fn is_released(
 ) -> Bool {
   (every key: Key {
     if has_key(lines, key) {
-      after.pending.get(key) == before.pending.get(key)?.rest()
+      after.pending.get(key) == before.pending.get(key)?.resumed()
         and after.pending.has(key) == before.pending.has(key)
         and ids_after.has(key) == before.pending.has(key)
     } else {
@@ -297,7 +297,7 @@ pub fn State.batches_after(self, owner: Str, after: Int, limit: Size) -> List<Ba
 pub type Row =
   | pending(Timer)
   | fired(batch: Int, timer: Timer)
-  | waiting(batch: Int, timer: Timer)  // It's in a batch and pending too, with just one payload.
+  | waiting(batch: Int, timer: Timer)  // It's in a batch, and its rest is pending.
   | last_batch(owner: Text, number: Int)
 
 pub Row is Bytes
@@ -336,10 +336,11 @@ pub State is state_machine.InRows {
         @outboxes.restore_timer(batch, timer)
       }
       :waiting(batch, timer) => {
-        if not timer.is_waiting() or timer.rest() is none { panic("a waiting timer has more runs") }
+        if not timer.is_waiting() { panic("a waiting timer's batch counts some of its runs") }
+        rest = timer.rest() else panic("a waiting timer has an occurrence left")
         if not @ids_in_use.add(timer.key) { panic("a snapshot has each timer once") }
         @outboxes.restore_timer(batch, timer)
-        @schedule.restore(timer)
+        @schedule.restore(rest)
       }
       :last_batch(owner, number) => @outboxes.restore_last_number(owner, number)
     }

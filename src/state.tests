@@ -212,10 +212,9 @@ fn State.run(edit self, step: Step, note: Str) -> Refusal? {
 fn described(timer: Timer) -> Text { "{timer.key.id} {timer.deadline} {timer.payload}" }
 
 fn pending_line(timer: Timer) -> Text {
-  rest = timer.rest() else return described(timer)
-  repeat = rest.repeat else panic("only a repeating timer has a rest")
+  repeat = timer.repeat else return described(timer)
   left = if repeat.times is :exactly(count) { "{count} times" } else { "for ever" }
-  "{described(rest)}, every {repeat.interval}, {left}"
+  "{described(timer)}, every {repeat.interval}, {left}"
 }
 
 fn State.view(self, who: Who) -> List<Text> {

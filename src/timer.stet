@@ -37,7 +37,8 @@ pub data Timer {
   // A SET's timer has none. It's Frozen so that such timers, which are most, stay small.
   repeat: Frozen<Repeat>? = none,
 
-  // How many of a repeating timer's occurrences its batch counts, or 0 if it's in no batch.
+  // How many of a repeating timer's occurrences its batch counts, or 0 if it's in no batch. In the
+  // batch they begin at the deadline. What's still pending of the timer has already left them out.
   runs: Size = 0,
 }
 
@@ -103,7 +104,8 @@ pub fn Timer.fired_at(take self, now: Int) -> Timer {
   Timer { ..self, runs }
 }
 
-// Returns a timer for the occurrences that come after its runs, or none if there aren't any.
+// Returns what's still pending of a batch's line, which is the occurrences after its runs, or none
+// if there aren't any. It's waiting for that batch.
 pub fn Timer.rest(self) -> Timer? {
   claim never panics
   claim (result is not none) == @has_occurrence(@runs)
@@ -113,7 +115,7 @@ pub fn Timer.rest(self) -> Timer? {
     rest.key == @key
       and rest.serial == @serial
       and rest.payload == @payload
-      and not rest.is_waiting()
+      and rest.runs == @runs
       and @repeat is some(was)
       and rest.repeat is some(repeat)
       and rest.deadline == was.time_of(@deadline, @runs)
@@ -132,13 +134,11 @@ pub fn Timer.rest(self) -> Timer? {
     :forever => :forever
   }
 
-  Timer { ..self, deadline, repeat: Frozen.of(Repeat { ..repeat.value, times }), runs: 0 }
+  Timer { ..self, deadline, repeat: Frozen.of(Repeat { ..repeat.value, times }) }
 }
 
-// What's still pending of a timer that has just fired: all of it if it has more occurrences.
-pub spec fn Timer.left_waiting(self) -> Timer? {
-  if @rest() is none { none } else { self }
-}
+// Returns a pending timer as it is once its batch has been acknowledged.
+pub fn Timer.resumed(self) -> Timer { Timer { ..self, runs: 0 } }
 
 // Timers fire by deadline, and then in the order in which they were set.
 pub spec fn may_precede(a: Timer, b: Timer) -> Bool {

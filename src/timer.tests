@@ -12,7 +12,8 @@ test "a tick counts the occurrences that it has reached, and the rest keep their
   (now, runs) = each((1_000, 1), (1_499, 1), (1_500, 2), (2_999, 4))
   fired = repeating(1_000, 500, :exactly(5)).fired_at(now)
   expect fired.deadline == 1_000 and fired.runs == runs
-  expect fired.rest() == repeating(1_000 + runs * 500, 500, :exactly(5 - runs))
+  expect fired.rest()?.runs == runs
+  expect fired.rest()?.resumed() == repeating(1_000 + runs * 500, 500, :exactly(5 - runs))
 }
 
 test "a late tick counts no more occurrences than there are" {
@@ -22,7 +23,8 @@ test "a late tick counts no more occurrences than there are" {
 
 test "forever lasts to the end of the year 9999, whatever the clock says" {
   rare = repeating(0, max_deadline, :forever)
-  expect rare.fired_at(max_deadline - 1).rest() == repeating(max_deadline, max_deadline, :forever)
+  expect rare.fired_at(max_deadline - 1).rest()?.resumed()
+    == repeating(max_deadline, max_deadline, :forever)
 
   fired = rare.fired_at(each(max_deadline, Int.max_value()))
   expect fired.runs == 2 and fired.rest() is none
