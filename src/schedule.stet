@@ -15,8 +15,8 @@ fn is_sooner(a: Entry, b: Entry) -> Bool {
   a.deadline < b.deadline or (a.deadline == b.deadline and a.serial < b.serial)
 }
 
-// Removing a timer leaves its entry in the heap, where it's skipped when it comes first. The key
-// isn't enough to tell, since it may have been set again.
+// Removing or moving a timer leaves its entry in the heap, where it's skipped when it comes first.
+// The key isn't enough to tell, since it may have been set again.
 fn is_live(entry: Entry, pending: SortedMap<Key, Timer>) -> Bool {
   pending.get(entry.key) is some(timer)
     and timer.serial == entry.serial
@@ -122,8 +122,34 @@ pub fn Schedule.remove(edit self, key: Key) -> Timer? {
   @repeating_count -= repeating_in(timer)
 
   // Without this, a client that keeps setting and cancelling distant timers would fill the memory.
-  if @heap.size > 2 * @pending.size { @heap.retain(entry => is_live(entry, @pending), is_sooner) }
+  if @heap.size > 2 * @pending.size { @rebuild_heap() }
   timer
+}
+
+// Gives a pending timer a new deadline.
+pub fn Schedule.move(edit self, key: Key, deadline: Deadline) {
+  proved require @pending.has(key)
+  claim @pending.get(key) == (old @pending).get(key)?.moved_to(deadline)
+  claim every other: Key {
+    other == key or @pending.get(other) == (old @pending).get(other)
+  }
+
+  timer = @pending.get(key) else panic("only a pending timer is moved")
+  @restore(timer.moved_to(deadline))
+
+  // This leaves less to spare than `remove`, since a move frees nothing and memory may be short.
+  if @heap.size > @pending.size + @pending.size / 8 { @rebuild_heap() }
+}
+
+// Leaves one entry for each timer that may fire. Keeping the live ones wouldn't do, since a timer
+// that's moved back to a deadline that it had before has several.
+fn Schedule.rebuild_heap(edit self) {
+  claim identical(@pending, old @pending) and @heap.size <= @pending.size
+
+  @heap.clear()
+  for entry in @pending.iter() {
+    if not entry.value.is_waiting() { @heap.push(entry_of(entry.value), is_sooner) }
+  }
 }
 
 // Returns the deadline of the heap's first entry, before which nothing is due.

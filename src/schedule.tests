@@ -49,3 +49,42 @@ test "a waiting timer is out of the heap, and comes back in the place where it w
   expect schedule.due_ids(20) == "a r b"
   expect not schedule.resume(key("r"))
 }
+
+test "a moved timer comes out once, at its new deadline, in the place where it was added" {
+  var schedule = schedule_of([("a", 50), ("b", 20), ("c", 5), ("d", 20)])
+
+  // With many others, the old entries are still in the heap.
+  for i in 0..each(0, 100) { expect schedule.add(key("{i}"), 99, "") }
+  for (id, deadline) in [("c", 20), ("a", 20), ("d", 30), ("d", 20), ("d", 20)] {
+    schedule.move(key(id), Deadline(deadline))
+  }
+
+  expect schedule.due_ids(19) == ""
+  expect schedule.due_ids(20) == "a b c d"
+  expect schedule.due_ids(50) == ""
+}
+
+test "a timer that keeps being moved doesn't pile up in the heap, even if its deadlines recur" {
+  var schedule = schedule_of([("dog", 10)])
+  for i in 1..80 { expect schedule.add(key("{i}"), 9_999, "") }
+  distinct = each(1, 2, 1_000)
+  for i in 0..1_000 {
+    schedule.move(key("dog"), 10 + i % distinct)
+    expect schedule.heap.size <= 90
+  }
+
+  for i in 1..80 { expect schedule.remove(key("{i}")) is not none }
+  expect schedule.heap.size <= 2
+  expect schedule.due_ids(9_999) == "dog"
+}
+
+test "a waiting timer that's moved stays out of the heap until it's resumed" {
+  var schedule = Schedule()
+  expect schedule.add(key("r"), 10, "", Repeat { interval: 10, times: :forever })
+  expect schedule.due_ids(10) == "r"
+  schedule.move(key("r"), 3)
+  expect schedule.first_deadline() is none
+
+  expect schedule.resume(key("r"))
+  expect schedule.due_ids(3) == "r"
+}

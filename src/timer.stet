@@ -140,6 +140,9 @@ pub fn Timer.rest(self) -> Timer? {
 // Returns a pending timer as it is once its batch has been acknowledged.
 pub fn Timer.resumed(self) -> Timer { Timer { ..self, runs: 0 } }
 
+// Returns a pending timer with a new deadline. Its later occurrences, if any, follow from there.
+pub fn Timer.moved_to(self, deadline: Deadline) -> Timer { Timer { ..self, deadline } }
+
 // Timers fire by deadline, and then in the order in which they were set.
 pub spec fn may_precede(a: Timer, b: Timer) -> Bool {
   a.deadline < b.deadline or (a.deadline == b.deadline and a.serial <= b.serial)
