@@ -7,6 +7,7 @@ spec fn Row.pending_after(self, before: Timer?, key: Key) -> Timer? {
   match self {
     :pending(timer) if timer.key == key => timer
     :waiting(_, line) if line.key == key => line.rest()
+    :moved(_, line, next) if line.key == key => line.rest()?.moved_to(next)
     else => before
   }
 }
@@ -14,15 +15,15 @@ spec fn Row.pending_after(self, before: Timer?, key: Key) -> Timer? {
 spec fn Row.last_number_after(self, before: Int, owner: Str) -> Int {
   match self {
     :last_batch(name, number) if name == owner => max(before, number)
-    :fired(number, timer) | :waiting(number, timer) if timer.key.owner == owner =>
-      max(before, number)
+    :fired(number, timer) | :waiting(number, timer) | :moved(number, timer, _)
+      if timer.key.owner == owner => max(before, number)
     else => before
   }
 }
 
 spec fn Row.timers_for(self, owner: Str, number: Int) -> [Timer] {
   match self {
-    :fired(batch, timer) | :waiting(batch, timer)
+    :fired(batch, timer) | :waiting(batch, timer) | :moved(batch, timer, _)
       if batch == number and timer.key.owner == owner => [timer]
     else => []
   }

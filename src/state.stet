@@ -12,7 +12,8 @@ import ./timer { Deadline, Key, Repeat, Timer, has_key, has_no_repeats, is_in_fi
 pub type Refusal =
   | exists       // The client already has a timer with that id.
   | unknown      // The client has no such timer or batch.
-  | fired        // All that's left of the timer is in a batch, so it's too late to cancel it.
+  | fired        // All that's left of the timer is in a batch, so it's too late to change it.
+  | invalid      // A MOVE would put the last of a numbered series after the year 9999.
   | quota        // The client has as many timers as it may.
   | nothing_due  // A tick would fire no timer.
 
@@ -33,11 +34,13 @@ pub type State {
   claim every key: Key {
     if @schedule.pending.get(key) is some(timer) { timer.is_waiting() == @outboxes.has_fired(key) }
   }
-  // What's pending of it goes on from just after what its line counts.
+  // What's pending of it is what its line doesn't count, though that may have been moved.
   claim every owner: Text {
     every number: Int {
       every line in @outboxes.timers(owner, number) {
-        if @schedule.pending.get(line.key) is some(timer) { timer == line.rest() }
+        if @schedule.pending.get(line.key) is some(timer) {
+          timer == line.rest()?.moved_to(timer.deadline)
+        }
       }
     }
   }
@@ -149,6 +152,31 @@ pub fn State.cancel(edit self, key: Key) {
 
   // A waiting timer's line stays in its batch, and keeps the id until that's acknowledged.
   if not timer.is_waiting() { @ids_in_use.remove(key) }
+}
+
+// Gives a pending timer a new deadline. If it's waiting, it goes on waiting, and its line stays as
+// it is.
+pub fn State.move(edit self, key: Key, deadline: Deadline) {
+  claim if (old self).pending(key) is some(timer) {
+    if timer.can_move_to(deadline) { succeeds } else { fails Refusal.invalid }
+  } else if @outboxes.has_fired(key) {
+    fails Refusal.fired
+  } else {
+    fails Refusal.unknown
+  }
+
+  // **Moving.** Only that timer's deadline changes, and nothing does if it's refused.
+  claim if fails { identical(self, old self) }
+  claim if succeeds { @pending(key) == (old self).pending(key)?.moved_to(deadline) }
+  claim every other: Key { other == key or @pending(other) == (old self).pending(other) }
+  claim identical(@outboxes, old @outboxes) and identical(@ids_in_use, old @ids_in_use)
+
+  timer = @schedule.pending.get(key) else {
+    fail if @ids_in_use.has(key) { Refusal.fired } else { Refusal.unknown }
+  }
+
+  if timer.repeat is some(repeat) and not repeat.fits(deadline) { fail Refusal.invalid }
+  @schedule.move(key, deadline)
 }
 
 // Fires the timers that are due at `now`, as one batch for each owner. Returns those owners.
@@ -297,7 +325,8 @@ pub fn State.batches_after(self, owner: Str, after: Int, limit: Size) -> List<Ba
 pub type Row =
   | pending(Timer)
   | fired(batch: Int, timer: Timer)
-  | waiting(batch: Int, timer: Timer)  // It's in a batch, and its rest is pending.
+  | waiting(batch: Int, timer: Timer)                // It's in a batch, and its rest is pending.
+  | moved(batch: Int, timer: Timer, next: Deadline)  // The same, but its rest has been moved.
   | last_batch(owner: Text, number: Int)
 
 pub Row is Bytes
@@ -335,12 +364,12 @@ pub State is state_machine.InRows {
         if not @ids_in_use.add(timer.key) { panic("a snapshot has each timer once") }
         @outboxes.restore_timer(batch, timer)
       }
-      :waiting(batch, timer) => {
+      :waiting(batch, timer) | :moved(batch, timer, _) => {
         if not timer.is_waiting() { panic("a waiting timer's batch counts some of its runs") }
         rest = timer.rest() else panic("a waiting timer has an occurrence left")
         if not @ids_in_use.add(timer.key) { panic("a snapshot has each timer once") }
         @outboxes.restore_timer(batch, timer)
-        @schedule.restore(rest)
+        @schedule.restore(if row is :moved(_, _, next) { rest.moved_to(next) } else { rest })
       }
       :last_batch(owner, number) => @outboxes.restore_last_number(owner, number)
     }
@@ -439,8 +468,14 @@ fn State.save_batch(
     invariant has_gained(old saved, saved, owner, batch.number, batch.timers.value[..at])
     invariant @has_pending_in(saved)
 
-    if timer.is_waiting() and @schedule.pending.has(timer.key) {
-      save_row(:waiting(batch.number, timer), save, edit saved)
+    if timer.is_waiting() and @schedule.pending.get(timer.key) is some(rest) {
+      row: Row = if timer.rest()?.deadline == rest.deadline {
+        :waiting(batch.number, timer)
+      } else {
+        :moved(batch.number, timer, rest.deadline)
+      }
+
+      save_row(row, save, edit saved)
     } else {
       save_row(:fired(batch.number, timer), save, edit saved)
     }

@@ -76,9 +76,41 @@ test "a snapshot that has a timer twice, or a batch below 1, isn't loaded" {
 test "a snapshot isn't loaded if a timer would wait for no batch, or for no occurrence" {
   repeat = Frozen.of(Repeat { interval: 10, times: :exactly(2) })
   job = Timer { key: ann("job"), deadline: 10, serial: 0, payload: Frozen.of(""), repeat }
-  row = each(Row.pending(job.fired_at(10)), Row.waiting(1, job), Row.waiting(1, job.fired_at(20)))
+  row = each(
+    Row.pending(job.fired_at(10)),
+    Row.waiting(1, job),
+    Row.waiting(1, job.fired_at(20)),
+    Row.moved(1, job, 5),
+    Row.moved(1, job.fired_at(20), 5),
+  )
   sim.allow_panics(1)
   expect tasks.isolated(() => reload([row])) fails tasks.StopReport { .. }
+}
+
+test "only the occurrences that are left have to fit before the end of the year 9999" {
+  end = 253_402_300_799_999
+  var state = State()
+  state.set(ann("job"), 0, "x", quota, Repeat { interval: 10, times: :exactly(5) })
+  expect state.move(ann("job"), end - 39) fails :invalid
+  _ = state.tick(20)
+  if each(false, true) { state.acknowledge("ann", 1) }
+  expect state.move(ann("job"), end - 9) fails :invalid
+  expect state.view(:ann)[0] == "job 30 x, every 10, 2 times"
+
+  state.move(ann("job"), end - 10)
+  state.acknowledge("ann", 1)
+  _ = state.tick(end)
+  expect state.view(:ann) == ["2: job {end - 10} x, 2 runs"]
+}
+
+test "forever lasts to the end of the year 9999, wherever it's moved" {
+  end = 253_402_300_799_999
+  (deadline, runs) = each((0, end / 10 + 1), (end, 1))
+  var state = State()
+  state.set(ann("job"), 1_000, "x", quota, Repeat { interval: 10, times: :forever })
+  state.move(ann("job"), deadline)
+  _ = state.tick(end)
+  expect state.view(:ann) == ["1: job {deadline} x, {runs} runs"]
 }
 
 // ## A plain model, written from the spec
@@ -92,6 +124,7 @@ type BatchNumber = Int where 0 <= it <= 4
 type Step =
   | set(Who, Label, Instant)
   | repeat(Who, Label, Instant, interval: Few, times: Few?)  // With no times, it's for ever.
+  | move(Who, Label, Instant)
   | cancel(Who, Label)
   | tick(Instant)  // The times come in any order, as they do when the clock is set back.
   | acknowledge(Who, BatchNumber)
@@ -150,6 +183,12 @@ fn Model.run(edit self, step: Step, note: Str) -> Refusal? {
       uncounted = List.filled_by(times else endless, i => at + i * interval)
       return @add(Alarm { who, label, note, uncounted, repeat: repeat_of(interval, times) })
     }
+    :move(who, label, to) => {
+      edit alarm = @alarms[@find(who, label) else return :unknown]
+      if alarm.uncounted.is_empty() { return :fired }
+      left = if alarm.repeat?.times == :forever { endless } else { alarm.uncounted.size }
+      alarm.uncounted = List.filled_by(left, i => to + i * (alarm.repeat?.interval else 0))
+    }
     :cancel(who, label) => {
       index = @find(who, label) else return :unknown
       if @alarms[index].uncounted.is_empty() { return :fired }
@@ -197,6 +236,7 @@ fn State.run(edit self, step: Step, note: Str) -> Refusal? {
       :set(who, label, at) => @set(key_of(who, label), at, note, model_quota)
       :repeat(who, label, at, interval, times) =>
         @set(key_of(who, label), at, note, model_quota, repeat_of(interval, times))
+      :move(who, label, to) => @move(key_of(who, label), to)
       :cancel(who, label) => @cancel(key_of(who, label))
       :tick(now) => _ = @tick(now)
       :acknowledge(who, number) => @acknowledge(who.name, number)
@@ -261,7 +301,26 @@ test "a repeating timer agrees with the model, whichever five steps follow" {
   ]
 
   times = each(some(2), some(3), none)
-  opening: List<Step> = [:repeat(:ann, :b, 0, 2, times), :set(:ann, :a, 2)]
+  compare_after_any_five([:repeat(:ann, :b, 0, 2, times), :set(:ann, :a, 2)], choices)
+}
+
+test "a timer that's moved agrees with the model, whichever five steps follow" {
+  choices: List<Step> = [
+    :tick(1),
+    :tick(4),
+    :acknowledge(:ann, 1),
+    :move(:ann, :b, 0),
+    :move(:ann, :b, 4),
+    :cancel(:ann, :b),
+    :restart,
+  ]
+
+  first =
+    each(Step.set(:ann, :b, 1), Step.repeat(:ann, :b, 0, 2, 3), Step.repeat(:ann, :b, 0, 2, none))
+  compare_after_any_five([first, :set(:ann, :a, 4)], choices)
+}
+
+fn compare_after_any_five(opening: [Step], choices: [Step]) {
   for code in 0..choices.size.pow(5) {
     compare_with_model(
       opening + List.filled_by(5, i => choices[code / choices.size.pow(i) % choices.size])

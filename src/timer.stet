@@ -140,6 +140,13 @@ pub fn Timer.rest(self) -> Timer? {
 // Returns a pending timer as it is once its batch has been acknowledged.
 pub fn Timer.resumed(self) -> Timer { Timer { ..self, runs: 0 } }
 
+// The last of a numbered series has to stay within the year 9999.
+pub spec fn Timer.can_move_to(self, deadline: Int) -> Bool {
+  if @repeat is some(repeat) and repeat.times is :exactly(count) {
+    repeat.time_of(deadline, count - 1) <= max_deadline
+  }
+}
+
 // Returns a pending timer with a new deadline. Its later occurrences, if any, follow from there.
 pub fn Timer.moved_to(self, deadline: Deadline) -> Timer { Timer { ..self, deadline } }
 
