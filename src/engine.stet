@@ -24,6 +24,7 @@ const room_to_repeat = 500
 pub type Command =
   | set(key: Key, deadline: Deadline, payload: Text, max_timers: Size)
   | repeat(key: Key, deadline: Deadline, repeat: Repeat, payload: Text, max_timers: Size)
+  | move(key: Key, deadline: Deadline)
   | cancel(Key)
   | acknowledge(owner: Text, number: Int)
   | tick(now: Int)
@@ -48,7 +49,7 @@ pub fn run(folder: Path, serve: concurrent fn() fails error.Error) {
     Engine,
     folder,
     State.new,
-    // The other commands go on when memory is short, since they free it or keep timers repeating.
+    // The other commands go on when memory is short, since they free it or keep timers going.
     config: state_machine.Config<Command> { may_grow: adds_timer },
     execute: apply,
     look_up: answer,
@@ -108,6 +109,7 @@ fn apply(edit state: State, command: Command) -> Outcome {
     :set(key, deadline, payload, max_timers) => state.set(key, deadline, payload, max_timers)
     :repeat(key, deadline, repeat, payload, max_timers) =>
       state.set(key, deadline, payload, max_timers, repeat)
+    :move(key, deadline) => state.move(key, deadline)
     :cancel(key) => state.cancel(key)
     :acknowledge(owner, number) => state.acknowledge(owner, number)
     :tick(now) => return Outcome { owners_with_new_batch: state.tick(now) }

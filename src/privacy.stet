@@ -7,7 +7,7 @@ part of engine
 // The client whose command this is. A tick is nobody's.
 pub spec fn sender_of(command: Command) -> Text? {
   match command {
-    :set(key, _, _, _) | :repeat(key, _, _, _, _) | :cancel(key) => key.owner
+    :set(key, _, _, _) | :repeat(key, _, _, _, _) | :move(key, _) | :cancel(key) => key.owner
     :acknowledge(owner, _) => owner
     :tick(_) => none
   }

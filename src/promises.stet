@@ -9,8 +9,10 @@ spec fn refusal_for(state: State, command: Command) -> Refusal? {
       if state.holds(key) { return :exists }
       if state.timer_count(key.owner) >= max_timers { return :quota }
     }
-    :cancel(key) => if state.pending(key) is none {
-      return if state.outboxes.has_fired(key) { :fired } else { :unknown }
+    :move(key, _) | :cancel(key) => {
+      timer = state.pending(key)
+        else return if state.outboxes.has_fired(key) { :fired } else { :unknown }
+      if command is :move(_, deadline) and not timer.can_move_to(deadline) { return :invalid }
     }
     :acknowledge(owner, number) => if not 1 <= number <= state.last_number(owner) {
       return :unknown
@@ -42,7 +44,8 @@ spec fn is_acknowledged_by(command: Command, before: State, key: Key) -> Bool {
 }
 
 // A timer is pending from its SET or REPEAT until its CANCEL or the tick that counts its last
-// occurrence. Meanwhile it only changes to wait for a batch, and to go on after that batch's ACK.
+// occurrence. Meanwhile it only changes to take a MOVE's deadline, to wait for a batch, and to go
+// on after that batch's ACK.
 spec fn is_timer_right(before: State, after: State, command: Command, key: Key) -> Bool {
   is_accepted = refusal_for(before, command) is none
   match command {
@@ -50,6 +53,9 @@ spec fn is_timer_right(before: State, after: State, command: Command, key: Key) 
       is_new_timer(before, after, key, deadline, none, payload)
     :repeat(new_key, deadline, repeat, payload, _) if new_key == key and is_accepted =>
       is_new_timer(before, after, key, deadline, repeat, payload)
+    :move(moved_key, deadline) if moved_key == key and is_accepted => before.pending(key)
+        is some(timer)
+      and after.pending(key) == Timer { ..timer, deadline }
     else => if command == :cancel(key) {
       after.pending(key) is none
     } else if line_from(command, before, key) is some(line) {

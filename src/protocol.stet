@@ -8,6 +8,7 @@ pub const max_line_size = timer.max_id_size + timer.max_payload_size + 64
 pub type Change =
   | set(id: Id, deadline: Deadline, payload: Payload)
   | repeat(id: Id, deadline: Deadline, repeat: Repeat, payload: Payload)
+  | move(id: Id, deadline: Deadline)
   | cancel(id: Id)
   | acknowledge(number: Int)
 
@@ -30,6 +31,7 @@ pub fn parse_request(line: [u8]) -> Request? {
   change = match verb {
     "SET" => parse_set(arguments else [])
     "REPEAT" => parse_repeat(arguments else [])
+    "MOVE" => parse_move(arguments else [])
     "CANCEL" => parse_cancel(arguments else [])
     "ACK" => parse_acknowledge(arguments else [])
     "LIST" => return if arguments is none { Request.list } else { Request.invalid }
@@ -67,6 +69,11 @@ fn parse_repeat(arguments: [u8]) -> Change? {
 fn parse_times(word: Str) -> Times? {
   if word == "forever" { return :forever }
   :exactly(try Count.of(try word.parse_digits(10)))
+}
+
+fn parse_move(arguments: [u8]) -> Change? {
+  (id, deadline) = (try arguments.utf8()).cut(' ')
+  :move(try Id.of(id), try Deadline.of(try (try deadline).parse_digits(10)))
 }
 
 fn parse_cancel(arguments: [u8]) -> Change? { :cancel(try Id.of(try arguments.utf8())) }

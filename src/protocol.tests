@@ -114,6 +114,28 @@ test "a repeating timer is sent back just as it was set" (
   expect fired_line(set.fired_at(deadline)) == "DUE {id} {deadline} 1{ending}\n"
 }
 
+test "a MOVE takes any id and deadline that a SET does" (id: Id, deadline: Deadline) {
+  expect parse_request("MOVE {id} {deadline}") == :change(:move(id, deadline))
+}
+
+test "a MOVE with a bad part, or with anything after its deadline, is invalid" {
+  line = each(
+    "MOVE",
+    "MOVE tea",
+    "MOVE tea ",
+    "MOVE  5",
+    "MOVE thé 5",
+    "MOVE {"i".repeat(65)} 5",
+    "MOVE tea -1",
+    "MOVE tea +1",
+    "MOVE tea 253402300800000",
+    "MOVE tea 99999999999999999999",
+    "MOVE tea 5 ",
+    "MOVE tea 5 x",
+  )
+  expect parse_request(line) == :invalid
+}
+
 test "no line makes the parser panic" (rest: List<u8>) {
-  _ = parse_request(concat([each("", "SET ", "REPEAT ", "REPEAT x 0 "), rest]))
+  _ = parse_request(concat([each("", "SET ", "REPEAT ", "REPEAT x 0 ", "MOVE "), rest]))
 }

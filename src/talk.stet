@@ -215,6 +215,7 @@ fn command_for(session: Session, change: Change) -> Command {
     :set(id, deadline, payload) => :set(Key { owner, id }, deadline, payload, session.max_timers)
     :repeat(id, deadline, repeat, payload) =>
       :repeat(Key { owner, id }, deadline, repeat, payload, session.max_timers)
+    :move(id, deadline) => :move(Key { owner, id }, deadline)
     :cancel(id) => :cancel(Key { owner, id })
     :acknowledge(number) => :acknowledge(owner, number)
   }
