@@ -643,7 +643,6 @@ test "any number of missed occurrences arrive on the next tick" {
 }
 
 // ## Moving timers
-// These are timed for the default tick too.
 
 test "a timer that's moved later keeps its payload, and only fires at its new deadline" {
   with_server(tick: "100ms", () => {
@@ -748,6 +747,61 @@ test "a MOVE may take a series to the end of the year 9999, but not past it" {
   })
 }
 
+test "when a MOVE races a tick, the timer is either moved or sent" {
+  delay = each(770ms, 785ms, 790ms, 810ms)  // The next tick is about 790 ms away.
+  with_server(() => {
+    sign_in("ann")
+    _ = fire("ann", "first", 1)
+    expect send("ann", "SET tea 1\n") == "OK\n"
+    heard = simulate(only: [], () => {
+      wait(delay)
+      send("ann", "MOVE tea {far}\n") + next_push("ann")
+    })
+
+    batch = "BATCH 2 1\nFIRED tea 1\n"
+    expect ["OK\n", "{batch}ERR fired\n", "ERR fired\n{batch}"].has(heard)
+    move_clock(Duration.from_ms(far - now()))
+    expect next_push("ann") == if heard == "OK\n" { "BATCH 2 1\nFIRED tea {far}\n" } else { "" }
+  })
+}
+
+test "when a MOVE races a tick, a repeating timer is moved, and no occurrence is lost or added" {
+  delay = each(770ms, 785ms, 790ms, 810ms)  // The next tick is about 790 ms away.
+  with_server(() => {
+    sign_in("ann")
+    _ = fire("ann", "first", 1)
+    expect send("ann", "REPEAT job 1 {far} 3\n") == "OK\n"
+    heard = simulate(only: [], () => {
+      wait(delay)
+      send("ann", "MOVE job {far}\n") + next_push("ann")
+    })
+
+    batch = "BATCH 2 1\nDUE job 1 1\n"
+    expect ["OK\n", "{batch}OK\n", "OK\n{batch}"].has(heard)
+    left = if heard == "OK\n" { 3 } else { 2 }
+    expect send("ann", "LIST\n") == "REPEATING job {far} {far} {left}\nOK\n"
+  })
+}
+
+test "a MOVE that's under way on a replaced connection can't undo a newer one's" {
+  is_disk_slow = each(false, true)
+  with_server(() => {
+    sign_in("ann")
+    expect send("ann", "SET lease {far}\n") == "OK\n"
+    if is_disk_slow { set_disk_fault(:slow(200ms)) }
+    (_, heard) = simulate(
+      only: [],
+      () => tasks.all(
+        () => send("ann", "MOVE lease {far + 1}\n".repeat(engine.page_size + 1)),
+        () => send_until("ann/2", "{hello("ann")}MOVE lease {far + 2}\n", now() + 3_000),
+      ),
+    )
+
+    expect heard == "OK\nOK\n"
+    expect send("ann/2", "LIST\n") == "PENDING lease {far + 2}\nOK\n"
+  })
+}
+
 // ## Each client against a model of its own
 // A client's model is told only of that client's requests and of the time. So if any reply or batch
 // depended on another client's timers, it would differ from the model's.
@@ -761,6 +815,7 @@ type Few = Int where 1 <= it <= 3
 type Action =
   | set(Who, Label, HoursAhead)
   | repeat(Who, Label, HoursAhead, interval_hours: Few, times: Few?)  // With no times, for ever.
+  | move(Who, Label, HoursAhead)
   | cancel(Who, Label)
   | acknowledge(Who, BatchNumber)
   | reconnect(Who)
@@ -810,6 +865,14 @@ fn Model.set(edit self, alarm: Alarm) -> Text {
 
 fn Model.forget_finished(edit self) {
   @alarms.retain(alarm => alarm.batch is not none or not alarm.uncounted.is_empty())
+}
+
+fn Model.move(edit self, id: Str, deadline: Int) -> Text {
+  edit alarm = @alarms.first_where(alarm => alarm.id == id) else return "ERR unknown\n"
+  if alarm.uncounted.is_empty() { return "ERR fired\n" }
+  left = if alarm.is_forever { endless } else { alarm.uncounted.size }
+  alarm.uncounted = List.filled_by(left, i => deadline + i * (alarm.interval else 0))
+  "OK\n"
 }
 
 fn Model.cancel(edit self, id: Str) -> Text {
@@ -884,6 +947,11 @@ fn compare_with_models(actions: [Action]) {
             List.filled_by(times else endless, i => half_past + hours * hour_ms + i * interval)
           alarm = Alarm { id: label.name, payload, uncounted, interval, is_forever: times is none }
           expect send(who.name, alarm.line("SET", "REPEAT")) == models[Int(who)].set(alarm)
+        }
+        :move(who, label, hours) => {
+          deadline = half_past + hours * hour_ms
+          expect send(who.name, "MOVE {label.name} {deadline}\n")
+            == models[Int(who)].move(label.name, deadline)
         }
         :cancel(who, label) =>
           expect send(who.name, "CANCEL {label.name}\n") == models[Int(who)].cancel(label.name)
@@ -1034,6 +1102,49 @@ test "whatever fails, even in a shutdown, a waiting timer whose CANCEL was confi
     expect batches_after_recovery() == first
     heard = send_until("ann/recovered", "ACK 1\n", now() + 2_000)
     if heard == "OK\n" {
+      expect reply != "ERR unavailable\n"
+    } else {
+      expect heard == "OK\nBATCH 2 1\nDUE job {deadline} 1\n" and reply != "OK\n"
+    }
+  })
+}
+
+test "whatever fails, even in a shutdown, a timer is moved or as it was, and moved if that was confirmed" {
+  to = each(far - 60_000, far + 60_000)
+  with_server(() => {
+    sign_in("ann")
+    expect send("ann", "SET lease {far} worker 7\n") == "OK\n"
+    reply = simulate(() => {
+      heard = send("ann", "MOVE lease {to}\n")
+      restart(:shutdown)
+      heard
+    })
+
+    expect batches_after_recovery() == ""
+    list = send("ann/recovered", "LIST\n")
+    deadline = if list == "PENDING lease {to} worker 7\nOK\n" { to } else { far }
+    expect list == "PENDING lease {deadline} worker 7\nOK\n"
+    if reply == "OK\n" { expect deadline == to }
+    if reply == "ERR unavailable\n" { expect deadline == far }
+
+    move_clock(Duration.from_ms(deadline - now() - 10_000))
+    expect next_push("ann/recovered") == ""
+    expect next_push("ann/recovered", 7s) == "BATCH 1 1\nFIRED lease {deadline} worker 7\n"
+  })
+}
+
+test "whatever fails, even in a shutdown, a waiting timer keeps its line, and a confirmed MOVE" {
+  with_server(() => {
+    (first, deadline) = start_overdue_job()
+    reply = simulate(() => {
+      heard = send("ann", "MOVE job {deadline - 1}\n")
+      restart(:shutdown)
+      heard
+    })
+
+    expect batches_after_recovery() == first
+    heard = send_until("ann/recovered", "ACK 1\n", now() + 2_000)
+    if heard == "OK\nBATCH 2 1\nDUE job {deadline - 1} 1\n" {
       expect reply != "ERR unavailable\n"
     } else {
       expect heard == "OK\nBATCH 2 1\nDUE job {deadline} 1\n" and reply != "OK\n"
