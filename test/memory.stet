@@ -1,5 +1,6 @@
 // Fills the built server's memory with timers, and checks that only SET and REPEAT are then
-// refused. A simulated server has no memory limit, so the other tests can't.
+// refused, and that MOVEs don't fill it. A simulated server has no memory limit, so the other tests
+// can't.
 //
 // This starts in an empty folder, with the program's path in PROGRAM and a free port in PORT.
 import exec
@@ -162,7 +163,46 @@ fn timers_go_on_repeating(payload_size: Size) {
   }
 }
 
+// Sends `count` MOVEs, and expects each to be accepted.
+fn move_all(edit client: Connection, count: Int, arguments: fn(Int) -> Text) {
+  for first in 0..count by 1_000 {
+    size = min(1_000, count - first)
+    client.send(List.filled_by(size, i => "MOVE {arguments(first + i)}\n").join(""))
+    for _ in 0..size { expect_lines(edit client, ["OK"]) }
+  }
+}
+
+// The watchdog goes round that many deadlines.
+fn a_watchdog_fills_no_memory(deadline_count: Int) {
+  run_stage("watchdog-{deadline_count}", "32M", "100ms", () => as_client("a", client => {
+    client.send("SET dog {far}\n")
+    expect_lines(edit client, ["OK"])
+    move_all(edit client, 500_000, i => "dog {far + 1 + i % deadline_count}")
+    client.send("SET cat {far}\n")
+    expect_lines(edit client, ["OK"])
+  }))
+}
+
+// Small timers are the hardest, since their entries in the heap are the most of what they take.
+fn timers_move_in_a_full_memory() {
+  var ids = List<Text>()
+  run_stage("moves", "32M", "24h", () => as_client("a", client => {
+    ids = fill_memory(edit client, "SET", "{far}")
+  }))
+
+  run_stage("moves", "30M", "24h", () => as_client("a", client => {
+    client.send("SET more {far}\nMOVE {ids[0]} 5\n")
+    expect_lines(edit client, ["ERR unavailable", "OK"])
+    move_all(edit client, 3 * ids.size, i => "{ids[i % ids.size]} {i / ids.size}")
+    client.send("LIST\n")
+    for id in ids { expect_lines(edit client, ["PENDING {id} 2"]) }
+    expect_lines(edit client, ["OK"])
+  }))
+}
+
 fn main() {
+  for deadline_count in [500_000, 2] { a_watchdog_fills_no_memory(deadline_count) }
+  timers_move_in_a_full_memory()
   only_new_timers_are_refused()
   for payload_size in [1, 4_096] { timers_go_on_repeating(payload_size) }
   for names in [all_names[..1], all_names[..]] {

@@ -1,6 +1,7 @@
 // Runs the built server on real sockets and a real disk, at the largest size that its defaults
 // allow: a client's whole quota of timers, each with the longest id and payload, in one batch, and
-// then as many that repeat. The server is killed or stopped between the stages.
+// then as many that repeat, which are also moved. The server is killed or stopped between the
+// stages.
 //
 // This starts in an empty folder, with the program's path in PROGRAM and a free port in PORT.
 import exec
@@ -65,12 +66,15 @@ fn run_stage(
   Console.print("{name}: {Clock.monotonic() - began}")
 }
 
-fn set_all(edit client: Connection, request: fn(Int) -> Text) {
+fn send_all(edit client: Connection, request: fn(Int) -> Text) {
   for first in 0..quota by group_size {
     client.send(List.filled_by(group_size, i => "{request(first + i)}\n").join(""))
     for _ in 0..group_size { expect_line(edit client, "OK") }
   }
+}
 
+fn set_all(edit client: Connection, request: fn(Int) -> Text) {
+  send_all(edit client, request)
   client.send("SET extra 1\n")
   expect_line(edit client, "ERR quota")
 }
@@ -120,15 +124,19 @@ fn fire_repeatedly() {
     set_all(edit client, i => "REPEAT {repeating_fields(i, 0, "{interval} 100")}")
   })
 
+  // Every other timer is put off by one interval while it's waiting.
   run_stage("fall due", "100ms", :term, client => {
     receive_batch(edit client, 3, i => "DUE {repeating_fields(i, 0, "2")}")
+    send_all(edit client, i => "MOVE {id(i)} {deadline(i) + (2 + i % 2) * interval}")
   })
 
   run_stage("wait", "100ms", :term, client => {
     receive_batch(edit client, 3, i => "DUE {repeating_fields(i, 0, "2")}")
-    list_all(edit client, i => "REPEATING {repeating_fields(i, 2, "{interval} 98")}")
+    list_all(edit client, i => "REPEATING {repeating_fields(i, 2 + i % 2, "{interval} 98")}")
     acknowledge(edit client, 3)
-    list_all(edit client, i => "REPEATING {repeating_fields(i, 2, "{interval} 98")}")
+    list_all(edit client, i => "REPEATING {repeating_fields(i, 2 + i % 2, "{interval} 98")}")
+    send_all(edit client, i => "MOVE {id(i)} {deadline(i) + 4 * interval}")
+    list_all(edit client, i => "REPEATING {repeating_fields(i, 4, "{interval} 98")}")
   })
 }
 
