@@ -31,8 +31,20 @@ spec fn is_newly_counted(before: State, after: State, key: Key, time: Int) -> Bo
   }
 }
 
-// Only its REPEAT adds an occurrence, and only its CANCEL drops one. Otherwise one stops being owed
-// just when a batch counts it, and that takes a tick that has reached it.
+// A series that's as long as the timer's and begins at `first` has an occurrence at that time. The
+// end of the year 9999 only limits `forever`, so a MOVE mustn't cut a numbered series short.
+spec fn is_in_series(timer: Timer, first: Int, time: Int) -> Bool {
+  repeat = timer.repeat else return false
+  index = (time - first) / repeat.interval
+  index >= 0 and repeat.time_of(first, index) == time and match repeat.times {
+    :exactly(count) => index < count
+    :forever => time <= 253_402_300_799_999
+  }
+}
+
+// Only its REPEAT adds an occurrence, only its MOVE shifts one, and only its CANCEL drops one.
+// Otherwise one stops being owed just when a batch counts it, and that takes a tick that has
+// reached it.
 spec fn is_accounted_for(
   before: State,
   after: State,
@@ -51,6 +63,11 @@ spec fn is_accounted_for(
       and new_key == key
       and refusal_for(before, command) is none {
     not is_owed(before, key, time)
+  } else if command is :move(moved_key, deadline)
+      and moved_key == key
+      and refusal_for(before, command) is none {
+    before.pending(key) is some(timer)
+      and is_owed(after, key, time) == is_in_series(timer, deadline, time)
   } else {
     is_owed(after, key, time) == is_owed(before, key, time)
   }

@@ -61,7 +61,7 @@ spec fn is_timer_right(before: State, after: State, command: Command, key: Key) 
     } else if line_from(command, before, key) is some(line) {
       after.pending(key) == line.rest()
     } else if is_acknowledged_by(command, before, key) {
-      after.pending(key) == before.pending(key)?.resumed()
+      after.pending(key) == before.pending(key).map(timer => Timer { ..timer, runs: 0 })
     } else {
       after.pending(key) == before.pending(key)
     }

@@ -134,6 +134,9 @@ pub fn Schedule.move(edit self, key: Key, deadline: Deadline) {
     other == key or @pending.get(other) == (old @pending).get(other)
   }
 
+  // **No growth.** However many moves there have been, the heap is at most an eighth too large.
+  claim 8 * @heap.size <= 9 * @pending.size
+
   timer = @pending.get(key) else panic("only a pending timer is moved")
   @restore(timer.moved_to(deadline))
 
@@ -148,6 +151,15 @@ fn Schedule.rebuild_heap(edit self) {
 
   @heap.clear()
   for entry in @pending.iter() {
+    invariant is_heap(@heap.items(), is_sooner)
+    invariant @heap.size + _rest.entries().size <= @pending.size
+    invariant every key: Key {
+      if @pending.get(key) is some(timer) and not timer.is_waiting() {
+        @heap.items().has(entry_of(timer))
+          or any later in _rest.entries() { later.key == key and later.value == timer }
+      }
+    }
+
     if not entry.value.is_waiting() { @heap.push(entry_of(entry.value), is_sooner) }
   }
 }
