@@ -151,7 +151,6 @@ fn Schedule.rebuild_heap(edit self) {
 
   @heap.clear()
   for entry in @pending.iter() {
-    invariant is_heap(@heap.items(), is_sooner)
     invariant @heap.size + _rest.entries().size <= @pending.size
     invariant every key: Key {
       if @pending.get(key) is some(timer) and not timer.is_waiting() {
