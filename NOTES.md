@@ -40,7 +40,5 @@ None.
 - LIST shows a repeating timer, and MOVE and CANCEL accept it, while it has an occurrence that no batch has counted, even if it's waiting.
 - A repeating timer holds its id, and counts as one timer, until it has no occurrence left and no unacknowledged line. A full quota or memory never stops it repeating.
 - Memory is short 500 bytes sooner for each repeating timer, since that much is kept free for it to fire.
-- Moving a waiting timer moves the occurrences that no batch has counted. Its line stays in its batch as it was, and it goes on waiting for that ACK.
-- A MOVE can't bring back a timer when all that's left of it is in a batch. It gets `ERR fired`, as a CANCEL does.
 - A repeating timer that's moved into the past has missed every occurrence since then, even at times that its earlier lines counted.
-- A MOVE uses no quota, and isn't refused when memory is short. The memory and the disk that the server needs don't grow with the number of MOVEs.
+- The memory and the disk that the server needs don't grow with the number of MOVEs. But they can enlarge the heap once, so a memory that's nearly full can become short.
