@@ -31,3 +31,36 @@ All of it was on the built server.
 - **The data:** each file cut short, emptied, removed or with a bit flipped, the folder behind a link or removed while in use, a second server on it, a restored backup, and a limit on file size in place of a full disk.
 
 I didn't try power cuts or clock changes, which the project's own simulations cover.
+
+## 2027-01-07, a second review, of 6ec32db
+
+The code hasn't changed since the review above, so its bug and its questions are still open.
+
+### Bugs
+
+**2. A worker that sets each timer again as it works through a backlog hangs for a minute, and is reset, over and over.**
+- *Input.* Default settings, on loopback. Set `j0` to `j999`, 110 ms apart and each with a payload of 4,000 bytes, and disconnect until all have fired, so that there are 1,000 batches. Reconnect with one thread and a blocking socket, and loop with no pause: read a batch, and send `ACK number` and `SET id 4000000000000 payload` for its timer. Read the replies as they come between batches. After a reset, reconnect and do the same.
+- *Right answer.* 2,000 `OK`s in well under a second. They took 0.09 s when a second thread did the writing. This is the retry scheduler of SPEC.md coming back from an outage, and README.md suggests a SET for each run. README.md lets a client send without waiting "as long as you keep reading". This one goes back to reading after every two requests, and only stops because the server no longer takes them.
+- *What it did.* It sent about 860 batches, but answered only 37 of the 1,700 requests that they brought. The client's write then blocked, and nothing moved for 61 seconds, until the connection was reset with no BYE. The next five connections went the same way, and each got 19 batches further. After six minutes, 114 of the 1,000 were acknowledged. Six of those had lost the SET that followed their ACK, so the client has to remember to send it again.
+- *How large.* It also hung with 10,000 batches of 1,000 bytes, and with 30,000 of 200 bytes (made with `--tick 1ms`). It didn't with 800 of 4,000 bytes, with 60,000 of 20 bytes, or with ACKs alone.
+
+I saw no confirmed timer lost, early, out of order or in two batches.
+
+### For the owner to decide
+
+I saw both of these, and neither is described in README.md or NOTES.md.
+- **Should a worker that's steadily acknowledging be cut off as if it were stuck?** With a backlog of 1,000 batches of 1 KB, a client read into a 64 KB buffer, spent a second on each batch and acknowledged it. After 62 seconds it was reset with no BYE. None of its 62 ACKs had been run, so it got batch 1 again. With 10,000 batches of 20 bytes, at ten a second, 600 of its 610 ACKs were dropped. A client that skips repeats, as README.md says to, gets on between resets. One that simply does each job again was still at batch 1 after three connections. The minute is the server library's limit on a slow reader, so I don't count this as a bug. It goes further than the first question above, where the request was only late.
+- **Should README.md say that `ERR exists` means that a resent SET worked?** That's untrue when an id is used again. With `job` in batch 1, I sent `ACK 1` and `SET job 4000000000000 x` together, and killed the server before it read them. After the restart, batch 1 came again and the resent SET got `ERR exists`, because of the old timer. After `ACK 1`, LIST was empty. The advice's exception, "unless you've seen that timer in a batch since", also tells this client not to send it again. So it would wait for a timer that was never set, unless it resends its ACK first.
+
+### What I tried
+
+All of it was on the built server, in places that the first review didn't list.
+- **Backlogs:** workers of several speeds with 300 to 60,000 batches, which acknowledged them, skipped repeats or set their timers again.
+- **Changing builds:** data from the builds before REPEAT and before MOVE, after a stop and after a kill, and going back to each. All went as README.md says.
+- **Full memories:** up to 400 clients sending REPEATs at once, repeating timers with names of up to 255 bytes, a batch for each, and moving and firing everything at sizes around those where the heap doubles. Every timer that I counted fired.
+- **Long use:** 40,000 dropped connections, 45,000 renewals one at a time, and 42,000 batches of a 1 ms repeating timer, with each occurrence checked. Memory stayed at 6 MB or less.
+- **Several at once:** six sign-ins racing for one token, 200 times. One client's timers were at most 114 ms late while eight others flooded the server with LISTs and MOVEs.
+- **Input and settings:** payloads and tokens that look like HTTP or TLS, Unicode line breaks, lists that end at a page's edge, and odd values of `TOKENS`, `--tick`, `--max-timers` and `--data`.
+- **The process and its data:** a 65-second pause in the middle of a request, and 15 copies of the folder taken during writes. Each copy opened with at least as many timers as had been confirmed.
+
+I didn't try power cuts or clock changes either.
