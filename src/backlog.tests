@@ -1,0 +1,189 @@
+// Workers that come back to many unacknowledged batches, against the real main on a simulated
+// network and disk. A socket there holds 64 KB in each direction.
+import fake_net
+import net
+import system { FakeDisk, FakeEnv }
+import tasks
+import test_peers
+import ./main
+
+const far = 4_000_000_000_000
+
+fn environment() -> FakeEnv {
+  FakeEnv {
+    vars: Map.of_pairs([("TOKENS", "ann:ann-0123456789abcdef,bob:bob-0123456789abcdef")]),
+    arguments: ["--listen", "127.0.0.1:8090"],
+    trusts_arguments: true,
+  }
+}
+
+with fake_net, Env = environment(), Fs, Disk, FileInfo, FileControl = FakeDisk.new()
+
+fn with_server<E>(scenario: fn() fails E) {
+  tasks.cancel_when(
+    () => {
+      pause(500ms)
+      scenario()
+    },
+    () => expect main.main() == 0,
+  )
+}
+
+fn pause(time: Duration) { _ = tasks.sleep(time) }
+
+fn now() -> Int { Clock.now().ms() }
+
+// A client with one thread and a blocking socket, which it reads 64 KB at a time.
+type Worker { socket: net.Conn, input: List<u8> = [] }
+
+// A batch with all of its lines, or any other line.
+type Message = batch(number: Int, lines: List<Text>) | line(Text)
+
+type Disconnected {}
+
+fn sign_in(name: Str = "ann") -> Worker {
+  var worker = Worker { socket: net.connect("127.0.0.1", 8090) }
+  worker.send("HELLO {name}-0123456789abcdef\n")
+  expect worker.read_line() == "OK"
+  worker
+}
+
+fn Worker.send(self, text: Str) {
+  if Net.write(@socket, text) is not :sent { fail Disconnected {} }
+}
+
+fn Worker.read_line(edit self) -> Text {
+  loop {
+    if test_peers.read_line(edit @input) is some(line) { return line.utf8_lossy() }
+    outcome = tasks.limit_waits(30s, () => Net.read(@socket, edit @input, 65_536))
+    if outcome is not :ok(_) { fail Disconnected {} }
+  }
+}
+
+fn Worker.read_fired(edit self, count: Int) -> List<Text> {
+  lines = List.filled_by(count, _ => @read_line())
+  expect lines.all(line => line.starts_with("FIRED ") or line.starts_with("DUE "))
+  lines
+}
+
+fn Worker.read(edit self) -> Message {
+  line = @read_line()
+  ["BATCH", number, count] = line.words().list() else return :line(line)
+  :batch(number_in(number), @read_fired(number_in(count)))
+}
+
+fn number_in(word: Str) -> Int { word.to_int() else panic("{word} isn't a number") }
+
+// Returns the numbers of the batches that come before the next `count` other lines, and those
+// lines.
+fn Worker.read_replies(edit self, count: Int) -> (List<Int>, List<Text>) {
+  var numbers = List<Int>(), lines = List<Text>()
+  while lines.size < count {
+    match @read() {
+      :batch(number, _) => numbers.push(number)
+      :line(line) => lines.push(line)
+    }
+  }
+
+  (numbers, lines)
+}
+
+fn Worker.is_sent_no_more(edit self) -> Bool {
+  @input.is_empty() and tasks.limit_waits(2s, () => Net.read(@socket, edit @input, 1)) is :timed_out
+}
+
+// Sends the requests, and expects each to be accepted.
+fn run_all(requests: [Text]) {
+  var worker = sign_in()
+  for group in requests.chunks(100) {
+    worker.send(group.map(request => "{request}\n").join(""))
+    expect worker.read_replies(group.size).1.all(line => line == "OK")
+  }
+}
+
+// Leaves `count` unacknowledged batches, each of `size` timers. Their ids are j0, j1 and so on.
+fn make_backlog(count: Int, payload_size: Int, size: Int = 1) {
+  first = now() + 2_000
+  payload = "p".repeat(payload_size)
+  run_all(List.filled_by(count * size, i => "SET j{i} {first + i / size * 150} {payload}"))
+  pause(Duration.from_ms(first + count * 150 - now()))
+}
+
+test "a worker that acknowledges a batch a second stays connected, and every ACK counts" {
+  with_server(() => {
+    make_backlog(300, 1_000)
+    var worker = sign_in(), last = 0
+    while last < 100 {
+      :batch(number, _) = worker.read() else continue
+      pause(1s)
+      worker.send("ACK {number}\n")
+      last = number
+    }
+
+    pause(2s)
+    worker = sign_in()
+    expect worker.read() is :batch(101, _)
+  })
+}
+
+test "a worker that sets each timer again as it acknowledges it gets through its backlog" {
+  count = 300
+  payload = "p".repeat(4_000)
+  with_server(() => {
+    make_backlog(count, payload.size)
+    began = now()
+    var worker = sign_in(), ok_count = 0
+    while ok_count < 2 * count {
+      match worker.read() {
+        :batch(number, _) => worker.send("ACK {number}\nSET j{number - 1} {far} {payload}\n")
+        :line(line) => {
+          expect line == "OK"
+          ok_count += 1
+        }
+      }
+    }
+
+    expect now() - began < 10_000
+    worker = sign_in()
+    worker.send("LIST\n")
+    pending = List.filled_by(count, i => "PENDING j{i} {far} {payload}").sorted()
+    expect worker.read_replies(count + 1) == ([], pending + ["OK"])
+  })
+}
+
+test "a lease that's cancelled or moved in good time doesn't fire, however long the backlog" {
+  (request, list) = each(("CANCEL lease", "OK"), ("MOVE lease {far}", "PENDING lease {far}"))
+  with_server(() => {
+    make_backlog(300, 4_000)
+    run_all(["SET lease {now() + 10_000}"])
+    var worker = sign_in(), replies = List<Text>(), last = 0
+    while last < 300 or replies.is_empty() {
+      match worker.read() {
+        :batch(number, _) => {
+          last = number
+          if number == 20 { worker.send("{request}\n") }
+          pause(100ms)
+        }
+        :line(line) => replies.push(line)
+      }
+    }
+
+    expect replies == ["OK"] and worker.is_sent_no_more()
+    worker.send("LIST\n")
+    expect worker.read_line() == list
+  })
+}
+
+test "a MOVE takes effect partway through a batch, and is answered after it" {
+  with_server(() => {
+    t = now() + 2_000
+    sets = List.filled_by(100, i => "SET j{i} {t} {"p".repeat(4_000)}")
+    run_all(sets + ["SET lease {t + 4_000}"])
+    var worker = sign_in()
+    expect worker.read_line() == "BATCH 1 100"
+    worker.send("MOVE lease {far}\n")
+    pause(6s)
+    _ = worker.read_fired(100)
+    expect worker.read_line() == "OK" and worker.is_sent_no_more()
+  })
+}
