@@ -187,3 +187,90 @@ test "a MOVE takes effect partway through a batch, and is answered after it" {
     expect worker.read_line() == "OK" and worker.is_sent_no_more()
   })
 }
+
+// ## Any requests, behind any backlog
+
+table Backlog | count: Int | payload_size: Int | size: Int {
+  few_small   | 8          | 20                | 1
+  many_large  | 80         | 4_000             | 1
+  few_huge    | 8          | 4_000             | 40
+}
+
+type Errand = acknowledge | cancel | move | set | repeat | refused | invalid
+type Errands = List<Errand> where it.size <= 8
+
+// The ACKs go from the last batch to the first, so most are of batches that haven't been read.
+fn Errand.request(self, index: Int, backlog: Backlog) -> Text {
+  match self {
+    :acknowledge => "ACK {backlog.count - index}"
+    :cancel => "CANCEL t{index}"
+    :move => "MOVE t{index} {far}"
+    :set => "SET t{index} {far}"
+    :repeat => "REPEAT t{index} {far} 1 1"
+    :refused => "CANCEL nothing"
+    :invalid => "SET"
+  }
+}
+
+table reply_to(errand: Errand) -> Str {
+  :refused => "ERR unknown"
+  :invalid => "ERR invalid"
+  else     => "OK"
+}
+
+// The line that it leaves in a LIST.
+fn Errand.listed(self, index: Int) -> Text? {
+  match self {
+    :move | :set => "PENDING t{index} {far}"
+    :repeat => "REPEATING t{index} {far} 1 1"
+    else => none
+  }
+}
+
+// Reads at most that many bytes from the socket, and keeps them for later.
+fn Worker.read_ahead(edit self, size: Int) {
+  _ = tasks.limit_waits(10ms, () => Net.read(@socket, edit @input, size))
+}
+
+test "each request takes effect at once, whatever is unread and however slowly it's read" (
+  backlog: Backlog,
+  errands: Errands,
+  is_leisurely: Bool,
+  is_reading: Bool,
+  reads_replies: Bool,
+) {
+  gap = if is_leisurely { 25_000 } else { 20 }
+  with_server(() => {
+    make_backlog(backlog.count, backlog.payload_size, backlog.size)
+
+    // Each timer that's cancelled or moved would fire half a second after that request is sent.
+    first = now() + 1_000
+    for i, errand in errands {
+      if errand is :cancel | :move { run_all(["SET t{i} {first + i * gap + 500}"]) }
+    }
+
+    var worker = sign_in(), unacknowledged = List.filled_by(backlog.count, i => i + 1)
+    for i, errand in errands {
+      if is_reading { worker.read_ahead(5_000) }
+      pause(Duration.from_ms(first + i * gap - now()))
+      worker.send("{errand.request(i, backlog)}\n")
+    }
+
+    pause(500ms)
+    for i, errand in errands {
+      if reads_replies {
+        // Batches come whole, and none comes after the OK for its ACK.
+        (numbers, lines) = worker.read_replies(1)
+        expect lines == [reply_to(errand)] and numbers.all(number => unacknowledged.has(number))
+      }
+
+      if errand is :acknowledge { unacknowledged.retain(number => number != backlog.count - i) }
+    }
+
+    worker = sign_in()
+    for number in unacknowledged { expect worker.read() is :batch(sent, _) and sent == number }
+    worker.send("LIST\n")
+    pending = List.filled_by(errands.size, i => errands[i].listed(i)).filter_map(line => line)
+    expect worker.read_replies(pending.size + 1) == ([], pending + ["OK"])
+  })
+}
