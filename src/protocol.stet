@@ -1,5 +1,6 @@
 // The lines that clients send and are sent. README.md describes them.
 import ./outbox { Batch }
+import ./state { Refusal }
 import ./timer { Count, Deadline, Id, Interval, Payload, Repeat, Timer, Times }
 
 // This leaves room for the verb, the numbers and the spaces.
@@ -16,6 +17,18 @@ pub type Request =
   | change(Change)
   | list
   | invalid  // It has a request's verb, but the rest is wrong.
+
+// A request's last line.
+pub type Reply = ok | refused(Refusal) | unavailable | uncertain
+
+pub fn Reply.line(self) -> Text {
+  match self {
+    :ok => "OK\n"
+    :refused(reason) => "ERR {reason.name}\n"
+    :unavailable => "ERR unavailable\n"
+    :uncertain => "ERR uncertain\n"
+  }
+}
 
 // Why the server is closing a connection.
 pub type Goodbye = denied | syntax | too_long | idle | replaced | unavailable | shutdown

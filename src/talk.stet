@@ -7,7 +7,7 @@ import server/config
 import server/listener
 import ./engine { Command, Engine }
 import ./outbox { Batch }
-import ./protocol { Change, Goodbye, Request }
+import ./protocol { Change, Goodbye, Reply, Request }
 import ./sessions { Session, Sessions }
 import ./timer { Key, Timer }
 
@@ -176,27 +176,26 @@ fn run_changes(edit connection: listener.Connection, session: Session, first: Ch
   // connection may sign in.
   has_room = not commands.any(engine.adds_timer) or (engine.has_room_for_timers() catch _ { false })
   check_not_replaced(session)
-  lines = if has_room { execute(commands) } else { execute_without_adding(commands) }
+  replies = if has_room { execute(commands) } else { execute_without_adding(commands) }
 
   // A newer connection may have been sent a batch while this one's ACK of it was being saved, so
   // that ACK mustn't be confirmed.
   check_not_replaced(session)
-  connection.send(lines.join(""))
+  connection.send(replies.map(reply => reply.line()).join(""))
 }
 
-// Returns the line that answers each command.
-fn execute(commands: [Command]) -> List<Text> {
-  engine.execute_all(commands).map(reply => reply_line(reply))
+fn execute(commands: [Command]) -> List<Reply> {
+  engine.execute_all(commands).map(answer => reply_for(answer))
 }
 
 // Refuses the commands that would add a timer, and runs the others.
-fn execute_without_adding(commands: [Command]) -> List<Text> {
-  var lines = execute(commands.filter(command => not engine.adds_timer(command)))
+fn execute_without_adding(commands: [Command]) -> List<Reply> {
+  var replies = execute(commands.filter(command => not engine.adds_timer(command)))
   for at, command in commands {
-    if engine.adds_timer(command) { lines.insert(at, "ERR unavailable\n") }
+    if engine.adds_timer(command) { replies.insert(at, :unavailable) }
   }
 
-  lines
+  replies
 }
 
 // Consumes the next line only if all of it has arrived and it's a valid change.
@@ -221,25 +220,21 @@ fn command_for(session: Session, change: Change) -> Command {
   }
 }
 
-fn reply_line(reply: engine.Reply) -> Text {
+fn reply_for(answer: engine.Reply) -> Reply {
   // A client is told that a change was done, or that it wasn't, only when that's known.
-  claim (result == "OK\n") == (reply is :answered(_))
-  claim if reply is :failed(failure) and failure.effect is :outcome_unknown {
-    result == "ERR uncertain\n"
+  claim (result.line() == "OK\n") == (answer is :answered(_))
+  claim if answer is :failed(failure) and failure.effect is :outcome_unknown {
+    result.line() == "ERR uncertain\n"
   }
 
-  claim if reply is :failed(failure) and failure.effect is :not_applied {
-    result == "ERR unavailable\n"
+  claim if answer is :failed(failure) and failure.effect is :not_applied {
+    result.line() == "ERR unavailable\n"
   }
 
-  match reply {
-    :answered(_) => "OK\n"
-    :refused(reason) => "ERR {reason.name}\n"
-    :failed(failure) => if failure.had_no_effect() {
-      "ERR unavailable\n"
-    } else {
-      "ERR uncertain\n"
-    }
+  match answer {
+    :answered(_) => :ok
+    :refused(reason) => :refused(reason)
+    :failed(failure) => if failure.had_no_effect() { :unavailable } else { :uncertain }
     :looked_up(_) => panic("only commands were sent")
   }
 }
