@@ -6,6 +6,7 @@ import system { FakeDisk, FakeEnv }
 import tasks
 import test_peers
 import ./main
+import ./output
 
 const far = 4_000_000_000_000
 
@@ -272,5 +273,83 @@ test "each request takes effect at once, whatever is unread and however slowly i
     worker.send("LIST\n")
     pending = List.filled_by(errands.size, i => errands[i].listed(i)).filter_map(line => line)
     expect worker.read_replies(pending.size + 1) == ([], pending + ["OK"])
+  })
+}
+
+// ## The order of replies and batches
+
+test "batches that are acknowledged before they're read come before their OKs, or not at all" {
+  count = 600
+  with_server(() => {
+    make_backlog(count, 1_000)
+    var worker = sign_in()
+    worker.send(List.filled_by(count, i => "ACK {count - i}\n").join(""))
+    for i in 0..count {
+      (numbers, lines) = worker.read_replies(1)
+      expect lines == ["OK"] and numbers.all(number => number <= count - i)
+    }
+
+    expect worker.is_sent_no_more()
+    worker = sign_in()
+    expect worker.is_sent_no_more()
+  })
+}
+
+// `simulate` runs this many times, with the server's tasks in different orders.
+test "a timer's batch comes after the OK for its SET, and before the OK for its ACK" {
+  with_server(() => {
+    make_backlog(30, 4_000)
+    var worker = sign_in()
+    messages = simulate(only: [], () => {
+      worker.send("SET tea 0\n")
+      pause(200ms)
+      worker.send("ACK 31\nSET egg 0\n")
+      pause(200ms)
+      var heard = List<Message>()
+      while not heard.has(:batch(32, ["FIRED egg 0"])) { heard.push(worker.read()) }
+      heard
+    })
+
+    order = messages[30..].map(message => if message is :batch(n, _) { "{n}" } else { "reply" })
+    expect ["reply 31 reply reply 32", "reply reply reply 32"].has(order.join(" "))
+  })
+}
+
+// ## Connections that end with batches unread
+
+test "a client that ends its side or sends a bad line is still sent its batch and its replies" {
+  is_bad = each(false, true)
+  with_server(() => {
+    make_backlog(1, 4_000, size: 100)
+    var worker = sign_in()
+    worker.send("SET tea {far}\n{if is_bad { "SNOOZE\n" } else { "" }}")
+    Net.shutdown(worker.socket)
+    pause(5s)
+    expect worker.read_replies(1) == ([1], ["OK"])
+    if is_bad { expect worker.read_line() == "BYE syntax" }
+    expect worker.read_line() fails Disconnected {}
+  })
+}
+
+// ## Replies that are left unread
+
+test "a client's requests are run until it has too many replies unread, and go on when it reads" {
+  limit = output.max_unread_replies
+  with_server(() => {
+    make_backlog(1, 4_000, size: 100)
+    run_all(["SET kept {now() + 20_000}", "SET lost {now() + 20_000}"])
+
+    var worker = sign_in()
+    worker.send("SET\n".repeat(limit) + "CANCEL kept\n" + "SET\n".repeat(500) + "CANCEL lost\n")
+
+    var bob = sign_in("bob"), deadline = now() + 1_000
+    bob.send("SET tea {deadline}\n")
+    expect bob.read_line() == "OK" and bob.read() == :batch(1, ["FIRED tea {deadline}"])
+    expect now() <= deadline + 110
+
+    pause(30s)
+    replies = worker.read_replies(limit + 502).1
+    expect replies.count(line => line == "ERR invalid") == limit + 500
+    expect replies[limit] == "OK" and replies.last() == "ERR fired"
   })
 }

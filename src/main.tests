@@ -77,6 +77,38 @@ test "a shutdown doesn't wait for an idle client" {
   })
 }
 
+test "a shutdown lets a client read the rest of its batch, but not for long" {
+  is_reading = each(true, false)
+  payload = "p".repeat(4_000)
+  with_server(() => {
+    sign_in("ann")
+    at = now() + 3_600_000
+    expect send("ann", List.filled_by(60, i => "SET {i} {at} {payload}\n").join(""))
+      == "OK\n".repeat(60)
+    move_clock(1h)
+    wait(2s)
+
+    since = checkpoint()
+    _ = tasks.all(send_sigterm, () => if is_reading {
+      wait(2s)
+      fired = List.filled_by(60, i => "FIRED {i} {at} {payload}\n").join("")
+      expect receive("ann") == "BATCH 1 60\n{fired}BYE shutdown\n"
+    })
+
+    expect since.exit_codes() == [0] and checkpoint().at - since.at < 4_000
+  })
+}
+
+test "a shutdown answers the requests that have arrived" {
+  with_server(() => {
+    sign_in("ann")
+    set_disk_fault(:slow(200ms))
+    _ = write_bytes("ann", "SET a {far}\nLIST\nSET b {far}\n", 10ms)
+    send_sigterm()
+    expect receive("ann") == "OK\nPENDING a {far}\nOK\nOK\nBYE shutdown\n"
+  })
+}
+
 // ## Setting timers
 
 test "an id can only be set once, but each client has its own ids" {

@@ -1,6 +1,7 @@
 // Says which connection is each client's newest. Only that one is served, so that two connections
 // don't both act on a batch, and a client that reconnects needn't wait for a dead one to time out.
 import ./engine
+import ./protocol { Goodbye }
 
 pub shared port Sessions = Counts { begin, is_replaced }
 
@@ -21,4 +22,8 @@ pub fn Counts.begin(edit self, owner: Str) -> Int {
 
 pub fn Counts.is_replaced(self, session: Session) -> Bool {
   @sign_ins.get(session.owner) != session.number
+}
+
+pub fn check_not_replaced(session: Session) {
+  if Sessions.is_replaced(session) { fail Goodbye.replaced }
 }

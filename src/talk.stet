@@ -1,15 +1,15 @@
-// Handles one connection: it signs the client in, and then answers its requests and sends its
-// batches.
+// Handles one connection: it signs the client in, and then runs its requests and looks up its
+// batches. output.stet sends what comes of them.
 import net
 import tasks
 import server/auth_throttle
 import server/config
 import server/listener
 import ./engine { Command, Engine }
-import ./outbox { Batch }
+import ./output { Output }
 import ./protocol { Change, Goodbye, Reply, Request }
-import ./sessions { Session, Sessions }
-import ./timer { Key, Timer }
+import ./sessions { Session, Sessions, check_not_replaced }
+import ./timer { Key }
 
 pub const options: listener.Options = listener.Options {
   read_timeout: 60s,
@@ -17,10 +17,6 @@ pub const options: listener.Options = listener.Options {
   files_per_connection: 0,
   limits: tasks.Limits { cpu: :per_slice(10s), memory: 16 << 20 },
 }
-
-// When memory is short, the server stops a connection that needs much of it. So timers are written
-// a few at a time, which is about 64 KB of the largest.
-const timers_per_write = 16
 
 // How long a replaced connection may go on waiting, as it does if it isn't being read. It may hold
 // a batch that has been acknowledged, and so counts toward nobody's quota.
@@ -53,7 +49,7 @@ pub fn handle_connection(edit connection: listener.Connection, access: Access) {
   {
     session = sign_in(edit connection, access)
     connection.idle_timeout = forever  // A client may only listen. TCP keepalive drops a dead one.
-    tasks.cancel_when(() => converse(edit connection, session), () => wait_until_overdue(session))
+    tasks.cancel_when(() => serve(edit connection, session), () => wait_until_overdue(session))
   } catch Goodbye(goodbye) {
     connection.send(goodbye.line())
   }
@@ -72,6 +68,7 @@ fn sign_in(edit connection: listener.Connection, access: Access) -> Session {
 
   session = Session { owner: name, number: Sessions.begin(name), max_timers: access.max_timers }
   connection.send("OK\n")
+  connection.flush()
   session
 }
 
@@ -81,68 +78,66 @@ fn wait_until_overdue(session: Session) {
   }
 }
 
-// Takes turns to send a page of batches and to answer requests, so that neither holds up the other.
+fn serve(edit connection: listener.Connection, session: Session) {
+  socket = connection.socket
+  with Output = output.new() {
+    output.send_during(socket, session, () => converse(edit connection, session))
+  }
+}
+
+// Takes turns to look up a page of batches and to run requests, so that neither holds up the other.
+// One task does both, so the client hears of things in the order in which the engine did them. A
+// page that follows the OK for an ACK was therefore looked up after that ACK.
 fn converse(edit connection: listener.Connection, session: Session) {
+  // A send would hold up the client's requests until it had read its batches.
+  claim never uses listener.Connection.send
+
   news = engine.news_for(session.owner)
-  var last_sent = 0  // so a new connection begins with all the unacknowledged batches
+  var last_number = 0  // so a new connection begins with all the unacknowledged batches
   loop {
     // The watch begins first, so that it notices a batch that's made just after the look-up.
     news.watch(watch => {
-      batches = engine.batches_after(session.owner, last_sent) catch _ {
-        check_not_replaced(session)  // That may be what ended the wait.
-        fail Goodbye.unavailable
-      }
-
-      check_not_replaced(session)
-      for batch in batches {
-        send_batch(edit connection, session, batch)
-        last_sent = batch.number
-      }
-
-      if batches.is_empty() {
-        answer_until_woken(edit connection, session, news, watch)
-      } else if read_line_if_arrived(edit connection, news) is some(line) {
-        respond(edit connection, session, line)
-      }
+      if not Output.has_batches() { last_number = queue_batches(session, after: last_number) }
+      answer_until_woken(edit connection, session, news, watch)
     })
   }
 }
 
-// It doesn't wait for the rest of a line, since that would hold up the client's batches.
-fn read_line_if_arrived(edit connection: listener.Connection, news: tasks.Notify) -> List<u8>? {
-  connection.read_line_or(protocol.max_line_size, news, () => true)
-}
-
-fn send_batch(edit connection: listener.Connection, session: Session, batch: Batch) {
-  connection.send(protocol.batch_line(batch))
-  send_timers(edit connection, session, batch.timers.value, protocol.fired_line)
-  connection.mark_idle()
-}
-
-fn send_timers(
-  edit connection: listener.Connection,
-  session: Session,
-  timers: [Timer],
-  line_of: fn(Timer) -> Text,
-) {
-  for group in timers.chunks(timers_per_write) {
-    check_not_replaced(session)  // A slow client can take a long time over them.
-    connection.send(group.map(timer => line_of(timer)).join(""))
+// Queues the next page of batches, if there is one. Returns the number to go on from.
+fn queue_batches(session: Session, after: Int) -> Int {
+  batches = engine.batches_after(session.owner, after) catch _ {
+    check_not_replaced(session)  // That may be what ended the wait.
+    fail Goodbye.unavailable
   }
+
+  check_not_replaced(session)
+  last_number = batches.last()?.number else return after
+  Output.add(:batches(batches))
+  last_number
 }
 
+// A request that has already arrived gets its turn even if the watch has been woken.
 fn answer_until_woken(
   edit connection: listener.Connection,
   session: Session,
   news: tasks.Notify,
   watch: tasks.Watch,
 ) {
-  while not watch.was_woken() {
+  loop {
+    wait_for_output(edit connection, () => not Output.is_full())
     connection.mark_idle()  // A shutdown doesn't wait for a connection that is between requests.
     line =
       connection.read_line_or(protocol.max_line_size, news, () => watch.was_woken()) else return
     respond(edit connection, session, line)
+    if watch.was_woken() { return }
   }
+}
+
+fn wait_for_output(
+  edit connection: listener.Connection,
+  test: concurrent nonblocking fn() -> Bool,
+) {
+  while not test() { _ = connection.wait_for(Output.on_change(), 1s, test) }
 }
 
 fn respond(edit connection: listener.Connection, session: Session, line: [u8]) {
@@ -152,8 +147,8 @@ fn respond(edit connection: listener.Connection, session: Session, line: [u8]) {
   request = protocol.parse_request(line) else fail Goodbye.syntax
   match request {
     :change(change) => run_changes(edit connection, session, first: change)
-    :list => send_pending(edit connection, session)
-    :invalid => connection.send("ERR invalid\n")
+    :list => queue_pending(edit connection, session)
+    :invalid => Output.add(:replies([:refused(:invalid)]))
   }
 }
 
@@ -161,7 +156,7 @@ fn respond(edit connection: listener.Connection, session: Session, line: [u8]) {
 // for the disk.
 fn run_changes(edit connection: listener.Connection, session: Session, first: Change) {
   // A change is only confirmed to a connection that was still the newest once it had been saved.
-  claim before listener.Connection.send(_, _) {
+  claim before Output.add(_) {
     after engine.execute_all(_) returned _ { Sessions.is_replaced(session) returned false }
   }
 
@@ -181,7 +176,7 @@ fn run_changes(edit connection: listener.Connection, session: Session, first: Ch
   // A newer connection may have been sent a batch while this one's ACK of it was being saved, so
   // that ACK mustn't be confirmed.
   check_not_replaced(session)
-  connection.send(replies.map(reply => reply.line()).join(""))
+  Output.add(:replies(replies))
 }
 
 fn execute(commands: [Command]) -> List<Reply> {
@@ -239,22 +234,20 @@ fn reply_for(answer: engine.Reply) -> Reply {
   }
 }
 
-fn send_pending(edit connection: listener.Connection, session: Session) {
+// Only one page is held at a time, so a long list holds up the requests that follow it.
+fn queue_pending(edit connection: listener.Connection, session: Session) {
   var last_id = ""
   loop {
+    wait_for_output(edit connection, () => not Output.has_pending())
     page = engine.pending_after(session.owner, last_id) catch _ {
       check_not_replaced(session)  // That may be what ended the wait.
-      return connection.send("ERR unavailable\n")
+      return Output.add(:replies([:unavailable]))
     }
 
-    send_timers(edit connection, session, page, protocol.pending_line)
-    if page.size < engine.page_size { return connection.send("OK\n") }
+    Output.add(:pending(page))
+    if page.size < engine.page_size { return Output.add(:replies([:ok])) }
     last_id = page[page.size - 1].key.id
   }
-}
-
-fn check_not_replaced(session: Session) {
-  if Sessions.is_replaced(session) { fail Goodbye.replaced }
 }
 
 // The listener calls this whenever a connection ends, unless handle_connection returned normally.

@@ -5,6 +5,7 @@ import sim
 import system { FakeDisk, FakeEnv }
 import test_peers { Client, PeerEvent, Step, with_peers }
 import ./main
+import ./output { timers_per_write }
 
 const port = 8090
 const hello = "HELLO ann-0123456789abcdef\n"
@@ -140,7 +141,8 @@ test "a replaced connection isn't sent the rest of its batch, so only the new on
 }
 
 test "a request that was waiting on a replaced connection isn't run" {
-  (old_lines, new_lines) = replace_stuck_connection(timers_per_write, "CANCEL egg\n")
+  // The second list has to wait for the first to be sent, and the CANCEL waits behind it.
+  (old_lines, new_lines) = replace_stuck_connection(timers_per_write, "LIST\nLIST\nCANCEL egg\n")
   expect fired_count(old_lines) == timers_per_write and old_lines.last() == "BYE replaced"
   expect new_lines.has("PENDING egg 4000000000000")
 }
