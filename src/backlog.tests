@@ -4,7 +4,7 @@ import fake_net
 import net
 import system { FakeDisk, FakeEnv }
 import tasks
-import test_peers
+import server/fakes { FakeSignal }
 import ./main
 import ./output
 
@@ -18,6 +18,7 @@ fn environment() -> FakeEnv {
   }
 }
 
+with Signal = FakeSignal { at_ms: 24h.ms() }  // By default, SIGTERM comes after 100 seconds.
 with fake_net, Env = environment(), Fs, Disk, FileInfo, FileControl = FakeDisk.new()
 
 fn with_server<E>(scenario: fn() fails E) {
@@ -35,7 +36,7 @@ fn pause(time: Duration) { _ = tasks.sleep(time) }
 fn now() -> Int { Clock.now().ms() }
 
 // A client with one thread and a blocking socket, which it reads 64 KB at a time.
-type Worker { socket: net.Conn, input: List<u8> = [] }
+type Worker { socket: net.Conn, input: List<u8> = [], position: Int = 0 }
 
 // A batch with all of its lines, or any other line.
 type Message = batch(number: Int, lines: List<Text>) | line(Text)
@@ -55,7 +56,12 @@ fn Worker.send(self, text: Str) {
 
 fn Worker.read_line(edit self) -> Text {
   loop {
-    if test_peers.read_line(edit @input) is some(line) { return line.utf8_lossy() }
+    if @input[@position..].find('\n') is some(size) {
+      line = @input[@position..][..size].utf8_lossy()
+      @position += size + 1
+      return line
+    }
+
     outcome = tasks.limit_waits(30s, () => Net.read(@socket, edit @input, 65_536))
     if outcome is not :ok(_) { fail Disconnected {} }
   }
@@ -90,7 +96,8 @@ fn Worker.read_replies(edit self, count: Int) -> (List<Int>, List<Text>) {
 }
 
 fn Worker.is_sent_no_more(edit self) -> Bool {
-  @input.is_empty() and tasks.limit_waits(2s, () => Net.read(@socket, edit @input, 1)) is :timed_out
+  @position == @input.size
+    and tasks.limit_waits(2s, () => Net.read(@socket, edit @input, 1)) is :timed_out
 }
 
 // Sends the requests, and expects each to be accepted.
@@ -328,6 +335,71 @@ test "a client that ends its side or sends a bad line is still sent its batch an
     expect worker.read_replies(1) == ([1], ["OK"])
     if is_bad { expect worker.read_line() == "BYE syntax" }
     expect worker.read_line() fails Disconnected {}
+  })
+}
+
+// ## Cutting a client off
+
+type Wait = batch | list | replies
+
+// Leaves the server waiting for a new connection to read more than a socket holds. Returns how many
+// lines it has asked for, besides those of batches.
+fn stall(wait: Wait) -> (Worker, Int) {
+  match wait {
+    :batch => make_backlog(1, 4_000, size: 100)
+    :list => run_all(List.filled_by(600, i => "SET j{i} {far} {"p".repeat(1_000)}"))
+    :replies => {}
+  }
+
+  // This is past the limit, but what's left over fits in the 64 KB that the server still buffers.
+  count = output.max_unread_replies + 15_000
+  (requests, line_count) = match wait {
+    :batch => ("", 0)
+    :list => ("LIST\n", 601)
+    :replies => ("SET\n".repeat(count), count)
+  }
+
+  worker = sign_in()
+  worker.send(requests)
+  (worker, line_count)
+}
+
+test "a client that reads nothing is cut off a minute after its last request, and no sooner" {
+  request_count = each(0, 4)
+  silence = each(58s, 63s)
+  wait = each(Wait.all)
+  with_server(() => {
+    var (worker, line_count) = stall(wait)
+    for _ in 0..request_count {
+      pause(50s)
+      worker.send("CANCEL nothing\n")
+    }
+
+    pause(silence)
+    worker.send("SET tea {far}\n") catch Disconnected(_) {}
+    if silence < 1m {
+      expect worker.read_replies(line_count + request_count + 1).1.last() == "OK"
+    } else {
+      expect worker.read_replies(line_count + request_count + 1) fails Disconnected {}
+      worker = sign_in()
+      if wait is :batch {
+        expect worker.read() is :batch(1, lines) and lines.size == 100
+      }
+    }
+  })
+}
+
+test "a client that reads slowly and sends nothing stays connected" {
+  wait = each(Wait.all)
+  with_server(() => {
+    var (worker, line_count) = stall(wait)
+    for _ in 0..4 {
+      pause(50s)
+      worker.read_ahead(20_000)
+    }
+
+    worker.send("SET tea {far}\n")
+    expect worker.read_replies(line_count + 1).1.last() == "OK"
   })
 }
 

@@ -18,7 +18,7 @@ const replies_per_write = 4_096
 // A client may leave this many replies unread, and still have its requests run.
 pub const max_unread_replies = 100_000
 
-// How long a client may go without reading what's waiting for it.
+// How long a client may go without either reading what's waiting for it or sending a request.
 const time_to_read = 60s
 
 // How long a client has after SIGTERM to read what it's owed. The listener gives a busy connection
@@ -38,12 +38,15 @@ pub shared port Output = Queue {
   has_pending,
   is_full,
   on_change,
+  on_request,
 }
 
 // An item stays here until all of it has been written.
-pub type Queue { items: Deque<Item> = Deque(), changed: tasks.Notify }
+pub type Queue { items: Deque<Item> = Deque(), changed: tasks.Notify, requested: tasks.Notify }
 
-pub fn new() -> Queue { Queue { changed: tasks.Notify.new() } }
+pub fn new() -> Queue {
+  Queue { changed: tasks.Notify.new(), requested: tasks.Notify.new() }
+}
 
 pub fn Queue.add(edit self, take item: Item) {
   @changed.wake_all()
@@ -84,6 +87,9 @@ pub fn Queue.is_full(self) -> Bool {
 
 // Returns the Notify that's woken when an item is added or has been written.
 pub fn Queue.on_change(self) -> tasks.Notify { @changed }
+
+// Returns the Notify to wake when a request arrives, which starts `time_to_read` again.
+pub fn Queue.on_request(self) -> tasks.Notify { @requested }
 
 // Runs `produce`, and meanwhile sends what it adds. Its failure is only passed on once all of that
 // has been written, so that a goodbye comes last, and never inside a line.
@@ -133,14 +139,26 @@ fn write_timers(socket: net.ConnId, session: Session, timers: [Timer], line_of: 
 fn write(socket: net.ConnId, session: Session, lines: Str) {
   check_not_replaced(session)  // A slow client can take a long time over an item.
   var written = 0
-  is_sent = despite_shutdown(() => {
-    (outcome, count) = net.write_counted(socket, lines.bytes[written..], time_to_read)
-    written += count
-    if outcome is :closed { fail ClientGone {} }
-    outcome is :sent
-  })
+  if not despite_shutdown(() => write_rest(socket, lines, edit written)) {
+    fail listener.EndReason.aborted
+  }
+}
 
-  if not is_sent { fail listener.EndReason.aborted }
+// Returns false if it's canceled, or the client's time runs out.
+fn write_rest(socket: net.ConnId, bytes: [u8], edit written: Int) -> Bool {
+  loop {
+    (outcome, count) = tasks.cancel_on_wake(
+      Output.on_request(),
+      () => net.write_counted(socket, bytes[written..], time_to_read),
+    )
+    written += count
+    match outcome {
+      :sent => return true
+      :closed => fail ClientGone {}
+      :canceled if not tasks.is_canceled() => {}  // A request has arrived.
+      :canceled | :timed_out | :malformed => return false
+    }
+  }
 }
 
 // A shutdown cancels a connection as soon as it's between requests, even if it still has output. So

@@ -128,16 +128,23 @@ fn answer_until_woken(
     connection.mark_idle()  // A shutdown doesn't wait for a connection that is between requests.
     line =
       connection.read_line_or(protocol.max_line_size, news, () => watch.was_woken()) else return
+    Output.on_request().wake_all()
     respond(edit connection, session, line)
     if watch.was_woken() { return }
   }
 }
 
+// Requests aren't run meanwhile, but up to 64 KB of them are buffered, and show that the client is
+// still there.
 fn wait_for_output(
   edit connection: listener.Connection,
   test: concurrent nonblocking fn() -> Bool,
 ) {
-  while not test() { _ = connection.wait_for(Output.on_change(), 1s, test) }
+  while not test() {
+    size = connection.buffered_size()
+    _ = connection.wait_for(Output.on_change(), 1s, test)
+    if connection.buffered_size() > size { Output.on_request().wake_all() }
+  }
 }
 
 fn respond(edit connection: listener.Connection, session: Session, line: [u8]) {
