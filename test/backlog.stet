@@ -1,0 +1,77 @@
+// Workers with a backlog, at sizes that fill real sockets. slow/backlog.stet has the cases that
+// take minutes.
+//
+// This starts in an empty folder, with the program's path in PROGRAM and a free port in PORT.
+import tasks
+import ./workers { check, expect_only_pending, far, make_backlog, on_fresh_server, pause, sign_in }
+
+fn a_lease_moves_partway_through_a_batch() {
+  on_fresh_server("partway", () => {
+    var worker = sign_in()
+    fields = "{far} {"p".repeat(4_000)}"
+    for i in 0..5_000 { worker.send("SET j{i} {fields}\n") }
+    for _ in 0..5_000 { worker.expect_line("OK") }
+
+    t = Clock.now().ms() + 5_000
+    worker.send(List.filled_by(5_000, i => "MOVE j{i} {t}\n").join("") + "SET lease {t + 4_000}\n")
+    for _ in 0..=5_000 { worker.expect_line("OK") }
+
+    worker.expect_line("BATCH 1 5000")
+    worker.send("MOVE lease {far}\n")
+    pause(6s)
+    for i in 0..5_000 { worker.expect_line("FIRED j{i} {t} {"p".repeat(4_000)}") }
+    worker.send("ACK 1\nACK 2\n")
+    for line in ["OK", "OK", "ERR unknown"] { worker.expect_line(line) }
+  })
+}
+
+// Leaving with batches unread resets the connection.
+fn a_request_counts_if_its_client_leaves_at_once(id: Str) {
+  var worker = sign_in()
+  pause(20ms)
+  worker.send("SET {id} {far}\n")
+}
+
+fn a_flood_delays_nobody_else() {
+  flooder = sign_in()
+  var bob = sign_in("bob")
+  tasks.cancel_when(
+    () => for number in 1..=30 {
+      deadline = Clock.now().ms() + 100
+      bob.send("SET j{number - 1} {deadline}\n")
+      for line in ["OK", "BATCH {number} 1", "FIRED j{number - 1} {deadline}"] {
+        bob.expect_line(line)
+      }
+
+      check(Clock.now().ms() < deadline + 2_000, "the timer would be on time")
+    },
+    () => flooder.flood("CANCEL nothing\n".repeat(1_000)),
+  )
+}
+
+fn all_are_acknowledged_before_any_is_read(count: Int) {
+  var worker = sign_in(), ok_count = 0
+  worker.send(List.filled_by(count, i => "ACK {count - i}\n").join(""))
+  while ok_count < count {
+    match worker.read_batch_or_ok() {
+      some(number) => check(number <= count - ok_count, "batch {number} would come before its OK")
+      none => ok_count += 1
+    }
+  }
+}
+
+fn main() {
+  workers.each_timer_is_set_again(1_000, 4_000)
+  a_lease_moves_partway_through_a_batch()
+  on_fresh_server("unread", () => {
+    make_backlog(3_000, 4_000)
+    for i in 0..10 {
+      a_request_counts_if_its_client_leaves_at_once("{i}")
+      pause(300ms)
+    }
+
+    a_flood_delays_nobody_else()
+    all_are_acknowledged_before_any_is_read(3_000)
+    expect_only_pending(List.filled_by(10, i => "PENDING {i} {far}"))
+  })
+}
