@@ -8,13 +8,9 @@ import ./workers { check, expect_only_pending, far, make_backlog, on_fresh_serve
 fn a_lease_moves_partway_through_a_batch() {
   on_fresh_server("partway", () => {
     var worker = sign_in()
-    fields = "{far} {"p".repeat(4_000)}"
-    for i in 0..5_000 { worker.send("SET j{i} {fields}\n") }
-    for _ in 0..5_000 { worker.expect_line("OK") }
-
+    worker.run_all(List.filled_by(5_000, i => "SET j{i} {far} {"p".repeat(4_000)}"))
     t = Clock.now().ms() + 5_000
-    worker.send(List.filled_by(5_000, i => "MOVE j{i} {t}\n").join("") + "SET lease {t + 4_000}\n")
-    for _ in 0..=5_000 { worker.expect_line("OK") }
+    worker.run_all(List.filled_by(5_000, i => "MOVE j{i} {t}") + ["SET lease {t + 4_000}"])
 
     worker.expect_line("BATCH 1 5000")
     worker.send("MOVE lease {far}\n")

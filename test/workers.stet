@@ -1,5 +1,5 @@
-// Workers with a backlog, on the built server's real sockets. test/backlog.stet and
-// slow/backlog.stet run them, with the program's path in PROGRAM and a free port in PORT.
+// Workers on the built server's real sockets, for the scripts here and in slow/. They need the
+// program's path in PROGRAM and a free port in PORT.
 import exec
 import net
 import settings
@@ -11,8 +11,10 @@ const token: Literal = "0123456789abcdef"
 
 fn port() -> net.Port { settings.port("PORT") else panic("PORT isn't set") }
 
-// Runs `stage` against a server with 64 MB of memory and no timers.
+// Runs `stage` against a server with 64 MB of memory and no timers. Its clients are ann, bob, and
+// c0 to c39.
 pub fn on_fresh_server<E>(name: Str, stage: fn() fails E) {
+  names = ["ann", "bob"] + List.filled_by(40, i => "c{i}")
   program = Env.get("PROGRAM") else panic("PROGRAM isn't set")
   began = Clock.monotonic()
   command =
@@ -21,7 +23,7 @@ pub fn on_fresh_server<E>(name: Str, stage: fn() fails E) {
     output: :pipe,
     error: :inherit,
     settings: [
-      exec.EnvVar { name: "TOKENS", value: "ann:ann{token},bob:bob{token}" },
+      exec.any_env("TOKENS", names.map(client => "{client}:{client}-{token}").join(",")),
       exec.EnvVar { name: "STET_MEMORY", value: "64M" },
     ],
   }
@@ -44,7 +46,7 @@ pub fn sign_in(name: Str = "ann") -> Worker {
   socket = net.connect("127.0.0.1", port())
   connection = listener.wrap_outgoing(socket.id(), 30s)
   var worker = Worker { socket, connection }
-  worker.send("HELLO {name}{token}\n")
+  worker.send("HELLO {name}-{token}\n")
   worker.expect_line("OK")
   worker
 }
@@ -52,6 +54,14 @@ pub fn sign_in(name: Str = "ann") -> Worker {
 pub fn Worker.send(edit self, text: Str) {
   @connection.send(text)
   @connection.flush()
+}
+
+// Sends the requests, and expects each to be accepted.
+pub fn Worker.run_all(edit self, requests: [Text]) {
+  for group in requests.chunks(1_000) {
+    @send(group.map(request => "{request}\n").join(""))
+    for _ in group { @expect_line("OK") }
+  }
 }
 
 // Sends the text again and again, until it's canceled.
