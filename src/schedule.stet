@@ -32,6 +32,7 @@ pub type Schedule {
   pub readonly pending: SortedMap<Key, Timer> = SortedMap.new(),
   pub readonly repeating_count: Int = 0,  // how many of those timers repeat
   heap: Heap<Entry> = Heap(),
+  heap_peak: Size = 0,  // the most entries that the heap has held, and so has kept room for
   next_serial: Int = 0,
 }
   claim @pending.is_valid()
@@ -95,6 +96,7 @@ pub fn Schedule.restore(edit self, timer: Timer) {
   if @pending.put(timer.key, timer) is some(replaced) { @repeating_count -= repeating_in(replaced) }
   @repeating_count += repeating_in(timer)
   if not timer.is_waiting() { @heap.push(entry_of(timer), is_sooner) }
+  @heap_peak = max(@heap_peak, @heap.size)
   @next_serial = max(@next_serial, timer.serial + 1)
 }
 
@@ -120,9 +122,7 @@ pub fn Schedule.remove(edit self, key: Key) -> Timer? {
 
   timer = try @pending.remove(key)
   @repeating_count -= repeating_in(timer)
-
-  // Without this, a client that keeps setting and cancelling distant timers would fill the memory.
-  if @heap.size > 2 * @pending.size { @rebuild_heap() }
+  @shrink_heap()
   timer
 }
 
@@ -142,6 +142,16 @@ pub fn Schedule.move(edit self, key: Key, deadline: Deadline) {
 
   // This leaves less to spare than `remove`, since a move frees nothing and memory may be short.
   if @heap.size > @pending.size + @pending.size / 8 { @rebuild_heap() }
+}
+
+// Gives back the heap's old entries and spare room, once they're more than the timers need.
+fn Schedule.shrink_heap(edit self) {
+  claim identical(@pending, old @pending)
+
+  if @heap_peak <= 2 * @pending.size { return }
+  @rebuild_heap()
+  @heap.shrink_to_fit()
+  @heap_peak = @heap.size
 }
 
 // Leaves one entry for each timer that may fire. Keeping the live ones wouldn't do, since a timer
@@ -217,6 +227,7 @@ pub fn Schedule.take_due(edit self, now: Int) -> List<Timer> {
     due.push(timer)
   }
 
+  @shrink_heap()
   due
 }
 

@@ -38,6 +38,19 @@ test "removed timers don't pile up in the heap" {
   expect schedule.due_ids(20) == "kept"
 }
 
+test "the heap keeps no entries or room for timers that have gone" {
+  (removed, fired) = each((99, 0), (0, 99), (49, 50))
+  var schedule = schedule_of([("kept", 30)])
+  for i in 0..removed + fired {
+    expect schedule.add(key("{i}"), if i < removed { 20 } else { 10 }, "")
+  }
+
+  for i in 0..removed { expect schedule.remove(key("{i}")) is not none }
+  expect schedule.take_due(10).size == fired
+  expect schedule.heap.size <= 2 and schedule.heap_peak <= 2
+  expect schedule.due_ids(30) == "kept"
+}
+
 test "a waiting timer is out of the heap, and comes back in the place where it was added" {
   var schedule = schedule_of([("a", 20)])
   expect schedule.add(key("r"), 10, "", Repeat { interval: 10, times: :exactly(2) })
