@@ -1183,3 +1183,30 @@ test "whatever fails, even in a shutdown, a waiting timer keeps its line, and a 
     }
   })
 }
+
+// ## A client that follows README.md after a lost reply
+
+// Reconnects, and sees to `ACK 1` and a SET or a REPEAT that were sent together and got no replies.
+fn recover_as_advised(request: Str) {
+  heard = reconnect(:ann)
+
+  // It's sent again, unless its timer has been in a batch since. `ERR exists` means that it worked.
+  if not heard.contains(" job ") { expect ["OK\n", "ERR exists\n"].has(send("ann", request)) }
+
+  expect send("ann", "ACK 1\n") == "OK\n"
+}
+
+test "a client that uses an id again ends with its new timer, however much was saved before a kill" {
+  request = "SET job {far} new\n"
+  saved = each("", "ACK 1\n", "ACK 1\n{request}")
+  with_server(() => {
+    sign_in("ann")
+    _ = fire("ann", "job", 1)
+    _ = send("ann", saved)
+    restart(:crash)
+
+    recover_as_advised(request)
+    expect reconnect(:ann) == "OK\n"
+    expect send("ann", "LIST\n") == "PENDING job {far} new\nOK\n"
+  })
+}
