@@ -1210,3 +1210,23 @@ test "a client that uses an id again ends with its new timer, however much was s
     expect send("ann", "LIST\n") == "PENDING job {far} new\nOK\n"
   })
 }
+
+test "whatever fails, a client that uses an id again is woken once by its new timer" {
+  previous = each("SET job 1 old", "REPEAT job 1 1 2 old")
+  deadline = each(5, far)
+  (request, line) = each(
+    ("SET job {deadline} new\n", "FIRED job {deadline} new\n"),
+    ("REPEAT job {deadline} 1000 1 new\n", "DUE job {deadline} 1 new\n"),
+  )
+  with_server(() => {
+    sign_in("ann")
+    expect send_until("ann", "{previous}\n", now() + 2_000).starts_with("OK\nBATCH 1 1\n")
+    replies = simulate(() => send("ann", "ACK 1\n{request}"))
+    wait(5s)
+    if not replies.starts_with("OK\nOK\n") { recover_as_advised(request) }
+
+    move_clock(Duration.from_ms(far - now()))
+    expect batches_after_recovery() == "BATCH 2 1\n{line}"
+    expect send_until("ann/recovered", "ACK 2\nLIST\n", now() + 2_000) == "OK\nOK\n"
+  })
+}
