@@ -1188,12 +1188,11 @@ test "whatever fails, even in a shutdown, a waiting timer keeps its line, and a 
 
 // Reconnects, and sees to `ACK 1` and a SET or a REPEAT that were sent together and got no replies.
 fn recover_as_advised(request: Str) {
-  heard = reconnect(:ann)
-
-  // It's sent again, unless its timer has been in a batch since. `ERR exists` means that it worked.
-  if not heard.contains(" job ") { expect ["OK\n", "ERR exists\n"].has(send("ann", request)) }
-
+  _ = reconnect(:ann)
   expect send("ann", "ACK 1\n") == "OK\n"
+
+  // Either reply means that the timer is set.
+  expect send("ann", request).cut('\n').0 is "OK" | "ERR exists"
 }
 
 test "a client that uses an id again ends with its new timer, however much was saved before a kill" {
