@@ -64,3 +64,7 @@ All of it was on the built server, in places that the first review didn't list.
 - **The process and its data:** a 65-second pause in the middle of a request, and 15 copies of the folder taken during writes. Each copy opened with at least as many timers as had been confirmed.
 
 I didn't try power cuts or clock changes either.
+
+## 2027-01-07, what became of those two reviews
+
+Both bugs are fixed. So are the request that waited behind a backlog, the steady worker that was cut off, and the advice on `ERR exists`. The owner settled the other questions as built.
