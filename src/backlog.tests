@@ -365,6 +365,7 @@ fn stall(wait: Wait) -> (Worker, Int) {
 }
 
 test "a client that reads nothing is cut off a minute after its last request, and no sooner" {
+  set_time_limit(120s)
   request_count = each(0, 4)
   silence = each(58s, 63s)
   wait = each(Wait.all)

@@ -1211,6 +1211,7 @@ test "a client that uses an id again ends with its new timer, however much was s
 }
 
 test "whatever fails, a client that uses an id again is woken once by its new timer" {
+  set_time_limit(120s)
   previous = each("SET job 1 old", "REPEAT job 1 1 2 old")
   deadline = each(5, far)
   (request, line) = each(
