@@ -44,6 +44,36 @@ test "a connection is closed unless it begins with a valid token" {
   })
 }
 
+test "a second HELLO or an empty line closes the connection, and nothing is set for another client" {
+  line = each(hello("bob"), "\n")
+  with_server(() => {
+    sign_in("ann")
+    reply = write_bytes("ann", "SET a {far}\n{line}SET b {far}\n", 1s)
+    expect reply.bytes() == "OK\nBYE syntax\n" and reply.is_closed()
+
+    for name in ["ann/2", "bob"] { sign_in(name) }
+    expect send("ann/2", "LIST\n") == "PENDING a {far}\nOK\n"
+    expect send("bob", "LIST\n") == "OK\n"
+  })
+}
+
+test "a client keeps its timers while it has no token, and when it gets a new one" {
+  with_server(tick: "100ms", () => {
+    sign_in("ann")
+    t = now() + 1_500
+    expect send("ann", "SET tea {t} x\nSET egg {far}\n") == "OK\nOK\n"
+
+    start(["TOKENS=bob:bob-0123456789abcdef"])
+    wait(2s)
+    expect send("ann/2", hello("ann")) == "BYE denied\n"
+
+    start(["TOKENS=ann:new-0123456789abcdef"])
+    expect send("ann/3", hello("ann")) == "BYE denied\n"
+    expect send("ann/4", hello("new")) == "OK\nBATCH 1 1\nFIRED tea {t} x\n"
+    expect send("ann/4", "LIST\n") == "PENDING egg {far}\nOK\n"
+  })
+}
+
 test "a line that isn't a request closes the connection, and the lines after it aren't run" {
   (line, reason) = each(("SNOOZE a", "syntax"), ("SET a 1 {"x".repeat(5_000)}", "too_long"))
   with_server(() => {
@@ -493,6 +523,22 @@ test "a client's quota counts its pending and unacknowledged timers, and nobody 
     expect send("ann/2", "{hello("ann")}SET c {far}\n") == "OK\n{batch}ERR quota\n"
     expect send("ann/2", "ACK 1\nSET c {far}\nSET d {far}\n") == "OK\nOK\nERR quota\n"
     expect send("ann/2", "CANCEL b\nSET d {far}\n") == "OK\nOK\n"
+  })
+}
+
+test "a lower quota drops no timer, and refuses new ones until the client is under it" {
+  is_killed = each(true, false)
+  with_server(max_timers: "3", () => {
+    sign_in("ann")
+    expect send("ann", "SET a {far}\nSET b {far}\nSET c {far}\nSET d {far}\n")
+      == "OK\nOK\nOK\nERR quota\n"
+    if is_killed { kill() }
+    start(["--listen", "127.0.0.1:8090", "--max-timers", "2"])
+
+    sign_in("ann/2")
+    expect send("ann/2", "LIST\n") == "PENDING a {far}\nPENDING b {far}\nPENDING c {far}\nOK\n"
+    expect send("ann/2", "CANCEL a\nSET d {far}\nCANCEL b\nSET d {far}\n")
+      == "OK\nERR quota\nOK\nOK\n"
   })
 }
 
@@ -1228,5 +1274,24 @@ test "whatever fails, a client that uses an id again is woken once by its new ti
     move_clock(Duration.from_ms(far - now()))
     expect batches_after_recovery() == "BATCH 2 1\n{line}"
     expect send_until("ann/recovered", "ACK 2\nLIST\n", now() + 2_000) == "OK\nOK\n"
+  })
+}
+
+test "whatever fails, a client that uses an id again once a CANCEL gets ERR unknown has one timer" {
+  request = "SET job {far} new\n"
+  with_server(() => {
+    sign_in("ann")
+    expect send_until("ann", "REPEAT job 1 {far} 2\n", now() + 2_000)
+      == "OK\nBATCH 1 1\nDUE job 1 1\n"
+    expect send("ann", "CANCEL job\nCANCEL job\nACK 1\nCANCEL job\n")
+      == "OK\nERR fired\nOK\nERR unknown\n"
+    reply = simulate(() => send("ann", request))
+
+    expect batches_after_recovery() == ""
+    was_saved = send("ann/recovered", "LIST\n") != "OK\n"
+    expect was_saved or reply != "OK\n"
+    expect send("ann/recovered", request) == if was_saved { "ERR exists\n" } else { "OK\n" }
+    expect send("ann/recovered", "LIST\n") == "PENDING job {far} new\nOK\n"
+    expect next_push("ann/recovered") == ""
   })
 }
