@@ -10,7 +10,9 @@ import server/config
 import server/state_machine
 import ./outbox { Batch }
 import ./state { Refusal, State }
-import ./timer { Deadline, Key, Repeat, Timer, has_key, has_no_repeats, is_in_firing_order }
+import ./timer {
+  Deadline, Key, Line, Pending, Repeat, Timer, has_key, has_no_repeats, is_in_firing_order,
+}
 
 // A long answer is read a page at a time, so that it takes little memory and doesn't hold up
 // others.
@@ -74,7 +76,7 @@ fn refuse_idle_tick(state: State, command: Command) {
   // It never holds back a timer that's due.
   claim if fails {
     command is :tick(time) and every key: Key {
-      if state.schedule.pending.get(key) is some(timer) { not timer.is_due(time) }
+      if state.schedule.pending.get(key) is some(pending) { not pending.is_due(time) }
     }
   }
 

@@ -13,21 +13,21 @@ spec fn index_at(timer: Timer, time: Int) -> Int? {
   }
 }
 
-spec fn is_in_runs(timer: Timer, time: Int) -> Bool {
-  index_at(timer, time) is some(index) and index < timer.runs
+spec fn is_in_runs(line: Line, time: Int) -> Bool {
+  index_at(line.timer, time) is some(index) and index < line.runs
 }
 
 spec fn occurs_at(timer: Timer, time: Int) -> Bool { index_at(timer, time) is not none }
 
 // The timer has an occurrence at that time, which no batch has counted.
 spec fn is_owed(state: State, key: Key, time: Int) -> Bool {
-  state.pending(key) is some(timer) and occurs_at(timer, time)
+  state.pending(key) is some(pending) and occurs_at(pending.timer, time)
 }
 
 spec fn is_newly_counted(before: State, after: State, key: Key, time: Int) -> Bool {
   number = after.last_number(key.owner)
-  number > before.last_number(key.owner) and any line in after.outboxes.timers(key.owner, number) {
-    line.key == key and is_in_runs(line, time)
+  number > before.last_number(key.owner) and any line in after.outboxes.lines(key.owner, number) {
+    line.timer.key == key and is_in_runs(line, time)
   }
 }
 
@@ -66,8 +66,8 @@ spec fn is_accounted_for(
   } else if command is :move(moved_key, deadline)
       and moved_key == key
       and refusal_for(before, command) is none {
-    before.pending(key) is some(timer)
-      and is_owed(after, key, time) == is_in_series(timer, deadline, time)
+    before.pending(key) is some(pending)
+      and is_owed(after, key, time) == is_in_series(pending.timer, deadline, time)
   } else {
     is_owed(after, key, time) == is_owed(before, key, time)
   }
@@ -85,20 +85,20 @@ pub proof fn each_occurrence_is_counted_once(
   require are_batches_right(before, after, command, key.owner)
   claim is_accounted_for(before, after, command, key, time)
 
-  if before.pending(key) is some(timer) and command is :tick(now) {
-    a_tick_splits_the_times(timer, now, time)
+  if before.pending(key) is some(pending) and command is :tick(now) {
+    a_tick_splits_the_times(pending.timer, now, time)
   }
 }
 
-proof fn rest_has_the_later_times(line: Timer, time: Int) {
-  claim (line.rest() is some(rest) and occurs_at(rest, time))
-    == (occurs_at(line, time) and not is_in_runs(line, time))
+proof fn rest_has_the_later_times(line: Line, time: Int) {
+  claim (line.rest() is some(rest) and occurs_at(rest.timer, time))
+    == (occurs_at(line.timer, time) and not is_in_runs(line, time))
 }
 
 proof fn a_tick_splits_the_times(timer: Timer, now: Int, time: Int) {
   require Int.min_value() <= now <= Int.max_value()
   claim is_in_runs(timer.fired_at(now), time) == (occurs_at(timer, time) and time <= now)
-  claim (timer.fired_at(now).rest() is some(rest) and occurs_at(rest, time))
+  claim (timer.fired_at(now).rest() is some(rest) and occurs_at(rest.timer, time))
     == (occurs_at(timer, time) and time > now)
 
   rest_has_the_later_times(timer.fired_at(now), time)

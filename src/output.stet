@@ -125,12 +125,12 @@ fn write_item(socket: net.ConnId, session: Session, item: Item) {
     :pending(timers) => write_timers(socket, session, timers, protocol.pending_line)
     :batches(batches) => for batch in batches {
       write(socket, session, protocol.batch_line(batch))
-      write_timers(socket, session, batch.timers.value, protocol.fired_line)
+      write_timers(socket, session, batch.lines.value, protocol.fired_line)
     }
   }
 }
 
-fn write_timers(socket: net.ConnId, session: Session, timers: [Timer], line_of: fn(Timer) -> Text) {
+fn write_timers<T>(socket: net.ConnId, session: Session, timers: [T], line_of: fn(T) -> Text) {
   for group in timers.chunks(timers_per_write) {
     write(socket, session, group.map(timer => line_of(timer)).join(""))
   }

@@ -42,8 +42,13 @@ pub proof fn lists_reveal_nothing(
   claim ours == theirs
 
   lists_start_alike(a, b, owner, after, ours, theirs, min(ours.size, theirs.size))
-  if ours.size < theirs.size { prove a.pending(theirs[ours.size].key) == theirs[ours.size] }
-  if theirs.size < ours.size { prove b.pending(ours[theirs.size].key) == ours[theirs.size] }
+  if ours.size < theirs.size {
+    prove a.pending(theirs[ours.size].key)?.timer == theirs[ours.size]
+  }
+
+  if theirs.size < ours.size {
+    prove b.pending(ours[theirs.size].key)?.timer == ours[theirs.size]
+  }
 }
 
 pub proof fn batches_reveal_nothing(
@@ -88,7 +93,8 @@ proof fn lists_start_alike(
   if count > 0 {
     last = count - 1
     lists_start_alike(a, b, owner, after, ours, theirs, last)
-    prove b.pending(ours[last].key) == ours[last] and a.pending(theirs[last].key) == theirs[last]
+    prove b.pending(ours[last].key)?.timer == ours[last]
+      and a.pending(theirs[last].key)?.timer == theirs[last]
   }
 }
 

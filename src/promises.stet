@@ -10,9 +10,11 @@ spec fn refusal_for(state: State, command: Command) -> Refusal? {
       if state.timer_count(key.owner) >= max_timers { return :quota }
     }
     :move(key, _) | :cancel(key) => {
-      timer = state.pending(key)
+      pending = state.pending(key)
         else return if state.outboxes.has_fired(key) { :fired } else { :unknown }
-      if command is :move(_, deadline) and not timer.can_move_to(deadline) { return :invalid }
+      if command is :move(_, deadline) and not pending.timer.can_move_to(deadline) {
+        return :invalid
+      }
     }
     :acknowledge(owner, number) => if not 1 <= number <= state.last_number(owner) {
       return :unknown
@@ -25,22 +27,22 @@ spec fn refusal_for(state: State, command: Command) -> Refusal? {
 
 spec fn is_fired_by(command: Command, before: State, key: Key) -> Bool {
   command is :tick(now)
-    and before.pending(key) is some(timer)
-    and timer.deadline <= now
+    and before.pending(key) is some(pending)
+    and pending.timer.deadline <= now
     and not before.outboxes.has_fired(key)
 }
 
 // The line that a command puts in a batch for that key, if any. `fired_at` claims what it counts.
-spec fn line_from(command: Command, before: State, key: Key) -> Timer? {
+spec fn line_from(command: Command, before: State, key: Key) -> Line? {
   if command is :tick(now) and is_fired_by(command, before, key) {
-    before.pending(key)?.fired_at(now)
+    before.pending(key)?.timer.fired_at(now)
   } else {
     none
   }
 }
 
 spec fn is_acknowledged_by(command: Command, before: State, key: Key) -> Bool {
-  command is :acknowledge(owner, number) and has_key(before.outboxes.timers(owner, number), key)
+  command is :acknowledge(owner, number) and has_key(before.outboxes.lines(owner, number), key)
 }
 
 // A timer is pending from its SET or REPEAT until its CANCEL or the tick that counts its last
@@ -54,14 +56,15 @@ spec fn is_timer_right(before: State, after: State, command: Command, key: Key) 
     :repeat(new_key, deadline, repeat, payload, _) if new_key == key and is_accepted =>
       is_new_timer(before, after, key, deadline, repeat, payload)
     :move(moved_key, deadline) if moved_key == key and is_accepted => before.pending(key)
-        is some(timer)
-      and after.pending(key) == Timer { ..timer, deadline }
+        is some(pending)
+      and after.pending(key) == Pending { ..pending, timer: Timer { ..pending.timer, deadline } }
     else => if command == :cancel(key) {
       after.pending(key) is none
     } else if line_from(command, before, key) is some(line) {
       after.pending(key) == line.rest()
     } else if is_acknowledged_by(command, before, key) {
-      after.pending(key) == before.pending(key).map(timer => Timer { ..timer, runs: 0 })
+      after.pending(key)
+        == before.pending(key).map(pending => Pending { ..pending, is_waiting: false })
     } else {
       after.pending(key) == before.pending(key)
     }
@@ -76,14 +79,14 @@ spec fn is_new_timer(
   repeat: Repeat?,
   payload: Str,
 ) -> Bool {
-  after.pending(key) is some(timer)
+  after.pending(key) is some(Pending { timer, is_waiting })
     and timer.key == key
     and timer.deadline == deadline
     and timer.repeat?.value == repeat
     and timer.payload == payload
-    and timer.runs == 0
+    and not is_waiting
     and every other: Key {
-      if before.pending(other) is some(earlier) { earlier.serial < timer.serial }
+      if before.pending(other) is some(earlier) { earlier.timer.serial < timer.serial }
     }
 }
 
@@ -92,7 +95,7 @@ spec fn are_batches_right(before: State, after: State, command: Command, owner: 
   if any key: Key { key.owner == owner and is_fired_by(command, before, key) } {
     after.outboxes.has_one_more_batch(before.outboxes, owner)
       and after.outboxes.last_batch(owner) is some(batch)
-      and is_batch_of(batch.timers.value, command, before, owner)
+      and is_batch_of(batch.lines.value, command, before, owner)
   } else {
     after.last_number(owner) == before.last_number(owner) and every number: Int {
       if command is :acknowledge(name, acknowledged) and name == owner and acknowledged == number {
@@ -105,15 +108,15 @@ spec fn are_batches_right(before: State, after: State, command: Command, owner: 
 }
 
 // These are all of the owner's timers that the command fires and no others, once each and in order.
-spec fn is_batch_of(timers: [Timer], command: Command, before: State, owner: Str) -> Bool {
-  is_in_firing_order(timers)
-    and has_no_repeats(timers)
-    and (every timer in timers {
-      timer.key.owner == owner and line_from(command, before, timer.key) == timer
+spec fn is_batch_of(lines: [Line], command: Command, before: State, owner: Str) -> Bool {
+  is_in_firing_order(lines)
+    and has_no_repeats(lines)
+    and (every line in lines {
+      line.timer.key.owner == owner and line_from(command, before, line.timer.key) == line
     })
     and every key: Key {
       if key.owner == owner and is_fired_by(command, before, key) {
-        line_from(command, before, key) is some(line) and timers.has(line)
+        line_from(command, before, key) is some(line) and lines.has(line)
       }
     }
 }

@@ -1,7 +1,7 @@
 // The lines that clients send and are sent. README.md describes them.
 import ./outbox { Batch }
 import ./state { Refusal }
-import ./timer { Count, Deadline, Id, Interval, Payload, Repeat, Timer, Times }
+import ./timer { Count, Deadline, Id, Interval, Line, Payload, Repeat, Timer, Times }
 
 // This leaves room for the verb, the numbers and the spaces.
 pub const max_line_size = timer.max_id_size + timer.max_payload_size + 64
@@ -95,11 +95,11 @@ fn parse_acknowledge(arguments: [u8]) -> Change? {
   :acknowledge(try Int.of(try arguments.parse_digits(10)))
 }
 
-pub fn batch_line(batch: Batch) -> Text { "BATCH {batch.number} {batch.timers.value.size}\n" }
+pub fn batch_line(batch: Batch) -> Text { "BATCH {batch.number} {batch.lines.value.size}\n" }
 
-pub fn fired_line(timer: Timer) -> Text {
-  if timer.repeat is none { return line_for("FIRED", timer, "") }
-  line_for("DUE", timer, " {timer.runs}")
+pub fn fired_line(line: Line) -> Text {
+  if not line.timer.repeats() { return line_for("FIRED", line.timer, "") }
+  line_for("DUE", line.timer, " {line.runs}")
 }
 
 pub fn pending_line(timer: Timer) -> Text {

@@ -47,7 +47,8 @@ test "a timer is sent back just as it was set" (id: Id, deadline: Deadline, payl
     payload: Frozen.of(Text(payload)),
   }
 
-  expect fired_line(set) == "FIRED {fields}\n" and pending_line(set) == "PENDING {fields}\n"
+  expect fired_line(set.fired_at(deadline)) == "FIRED {fields}\n"
+    and pending_line(set) == "PENDING {fields}\n"
 }
 
 test "the largest REPEAT fits in a line" {

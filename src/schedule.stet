@@ -1,8 +1,9 @@
 // The pending timers of all clients, and the heap that says which falls due next. A repeating timer
 // stays here until a batch counts its last occurrence, but it's out of the heap while it's waiting.
-// Its deadline here is always that of the first occurrence that no batch has counted.
 import sorted { SortedMap, is_ascending }
-import ./timer { Deadline, Key, Repeat, Timer, has_no_repeats, is_in_firing_order, may_precede }
+import ./timer {
+  Deadline, Key, Line, Pending, Repeat, Timer, has_no_repeats, is_in_firing_order, may_precede,
+}
 
 // A timer's place in the heap.
 data Entry { deadline: Deadline, serial: Int, key: Key }
@@ -17,19 +18,19 @@ fn is_sooner(a: Entry, b: Entry) -> Bool {
 
 // Removing or moving a timer leaves its entry in the heap, where it's skipped when it comes first.
 // The key isn't enough to tell, since it may have been set again.
-fn is_live(entry: Entry, pending: SortedMap<Key, Timer>) -> Bool {
-  pending.get(entry.key) is some(timer)
+fn is_live(entry: Entry, pending: SortedMap<Key, Pending>) -> Bool {
+  pending.get(entry.key) is some(Pending { timer, is_waiting })
     and timer.serial == entry.serial
     and timer.deadline == entry.deadline
-    and not timer.is_waiting()
+    and not is_waiting
 }
 
 fn repeating_in(timer: Timer) -> Int {
-  if timer.repeat is none { 0 } else { 1 }
+  if timer.repeats() { 1 } else { 0 }
 }
 
 pub type Schedule {
-  pub readonly pending: SortedMap<Key, Timer> = SortedMap.new(),
+  pub readonly pending: SortedMap<Key, Pending> = SortedMap.new(),
   pub readonly repeating_count: Int = 0,  // how many of those timers repeat
   heap: Heap<Entry> = Heap(),
   heap_peak: Size = 0,  // the most entries that the heap has held, and so has kept room for
@@ -39,13 +40,13 @@ pub type Schedule {
   claim is_heap(@heap.items(), is_sooner)
   // Every pending timer is in the heap, unless it's waiting to go on to another occurrence.
   claim every key: Key {
-    if @pending.get(key) is some(timer) {
+    if @pending.get(key) is some(Pending { timer, is_waiting }) {
       timer.key == key
         and timer.serial < @next_serial
-        and (timer.is_waiting() or @heap.items().has(entry_of(timer)))
+        and (is_waiting or @heap.items().has(entry_of(timer)))
     }
   }
-  claim @repeating_count == @pending.entries().sum(entry => repeating_in(entry.value))
+  claim @repeating_count == @pending.entries().sum(entry => repeating_in(entry.value.timer))
 
 pub fn Schedule.new() -> Schedule { Schedule {} }
 
@@ -63,41 +64,45 @@ pub fn Schedule.add(
   }
 
   claim if result {
-    @pending.get(key) is some(timer)
+    @pending.get(key) is some(Pending { timer, is_waiting })
       and timer.deadline == deadline
       and timer.payload == payload
       and timer.repeat?.value == repeat
-      and not timer.is_waiting()
+      and not is_waiting
       // It goes after every timer that was set before it.
       and every other: Key {
-        if (old @pending).get(other) is some(earlier) { earlier.serial < timer.serial }
+        if (old @pending).get(other) is some(earlier) { earlier.timer.serial < timer.serial }
       }
   }
 
   if @pending.has(key) { return false }
-  @restore(Timer {
+  timer = Timer {
     key,
     deadline,
     serial: @next_serial,
     payload: Frozen.of(Text(payload)),
     repeat: repeat.map(given => Frozen.of(given)),
-  })
+  }
 
+  @restore(Pending { timer })
   true
 }
 
 // Adds a timer that already has its serial, as one from a snapshot does.
-pub fn Schedule.restore(edit self, timer: Timer) {
-  claim @pending.get(timer.key) == timer
+pub fn Schedule.restore(edit self, take pending: Pending) {
+  claim @pending.get((old pending).timer.key) == old pending
   claim every other: Key {
-    other == timer.key or @pending.get(other) == (old @pending).get(other)
+    other == (old pending).timer.key or @pending.get(other) == (old @pending).get(other)
   }
 
-  if @pending.put(timer.key, timer) is some(replaced) { @repeating_count -= repeating_in(replaced) }
-  @repeating_count += repeating_in(timer)
-  if not timer.is_waiting() { @heap.push(entry_of(timer), is_sooner) }
+  if not pending.is_waiting { @heap.push(entry_of(pending.timer), is_sooner) }
   @heap_peak = max(@heap_peak, @heap.size)
-  @next_serial = max(@next_serial, timer.serial + 1)
+  @next_serial = max(@next_serial, pending.timer.serial + 1)
+  @repeating_count += repeating_in(pending.timer)
+  key = pending.timer.key
+  if @pending.put(key, pending) is some(replaced) {
+    @repeating_count -= repeating_in(replaced.timer)
+  }
 }
 
 // Lets a waiting timer fire again. Returns false if no timer has that key.
@@ -108,22 +113,22 @@ pub fn Schedule.resume(edit self, key: Key) -> Bool {
     other == key or @pending.get(other) == (old @pending).get(other)
   }
 
-  timer = @pending.get(key) else return false
-  @restore(timer.resumed())
+  pending = @pending.get(key) else return false
+  @restore(pending.resumed())
   true
 }
 
 // Returns the timer, unless none has that key.
-pub fn Schedule.remove(edit self, key: Key) -> Timer? {
+pub fn Schedule.remove(edit self, key: Key) -> Pending? {
   claim result == (old @pending).get(key) and not @pending.has(key)
   claim every other: Key {
     other == key or @pending.get(other) == (old @pending).get(other)
   }
 
-  timer = try @pending.remove(key)
-  @repeating_count -= repeating_in(timer)
+  removed = try @pending.remove(key)
+  @repeating_count -= repeating_in(removed.timer)
   @shrink_heap()
-  timer
+  removed
 }
 
 // Gives a pending timer a new deadline.
@@ -137,8 +142,8 @@ pub fn Schedule.move(edit self, key: Key, deadline: Deadline) {
   // **No growth.** However many moves there have been, the heap is at most an eighth too large.
   claim 8 * @heap.size <= 9 * @pending.size
 
-  timer = @pending.get(key) else panic("only a pending timer is moved")
-  @restore(timer.moved_to(deadline))
+  pending = @pending.get(key) else panic("only a pending timer is moved")
+  @restore(pending.moved_to(deadline))
 
   // This leaves less to spare than `remove`, since a move frees nothing and memory may be short.
   if @heap.size > @pending.size + @pending.size / 8 { @rebuild_heap() }
@@ -163,13 +168,13 @@ fn Schedule.rebuild_heap(edit self) {
   for entry in @pending.iter() {
     invariant @heap.size + _rest.entries().size <= @pending.size
     invariant every key: Key {
-      if @pending.get(key) is some(timer) and not timer.is_waiting() {
-        @heap.items().has(entry_of(timer))
-          or any later in _rest.entries() { later.key == key and later.value == timer }
+      if @pending.get(key) is some(pending) and not pending.is_waiting {
+        @heap.items().has(entry_of(pending.timer))
+          or any later in _rest.entries() { later.key == key and later.value == pending }
       }
     }
 
-    if not entry.value.is_waiting() { @heap.push(entry_of(entry.value), is_sooner) }
+    if not entry.value.is_waiting { @heap.push(entry_of(entry.value.timer), is_sooner) }
   }
 }
 
@@ -177,8 +182,8 @@ fn Schedule.rebuild_heap(edit self) {
 pub fn Schedule.first_deadline(self) -> Deadline? {
   // **The heap.** Its first entry is never later than the deadline of any timer that may fire.
   claim every key: Key {
-    if @pending.get(key) is some(timer) and not timer.is_waiting() {
-      result is some(first) and first <= timer.deadline
+    if @pending.get(key) is some(pending) and not pending.is_waiting {
+      result is some(first) and first <= pending.timer.deadline
     }
   }
 
@@ -186,15 +191,15 @@ pub fn Schedule.first_deadline(self) -> Deadline? {
 }
 
 // What a tick at `now` puts in a batch for that key, if anything.
-pub spec fn Schedule.line_at(self, key: Key, now: Int) -> Timer? {
-  timer = try @pending.get(key)
-  if timer.is_due(now) { timer.fired_at(now) } else { none }
+pub spec fn Schedule.line_at(self, key: Key, now: Int) -> Line? {
+  pending = try @pending.get(key)
+  if pending.is_due(now) { pending.timer.fired_at(now) } else { none }
 }
 
-// Returns the timers that are due at `now`, in the order in which they fire. Those that have later
-// occurrences stay, and are waiting. The others are removed.
-pub fn Schedule.take_due(edit self, now: Int) -> List<Timer> {
-  claim every line in result { (old self).line_at(line.key, now) == line }
+// Returns a line for each timer that's due at `now`, in the order in which they fire. Those that
+// have later occurrences stay, and are waiting. The others are removed.
+pub fn Schedule.take_due(edit self, now: Int) -> List<Line> {
+  claim every line in result { (old self).line_at(line.timer.key, now) == line }
   claim every key: Key {
     if (old self).line_at(key, now) is some(line) {
       result.has(line) and @pending.get(key) == line.rest()
@@ -205,12 +210,12 @@ pub fn Schedule.take_due(edit self, now: Int) -> List<Timer> {
 
   claim is_in_firing_order(result) and has_no_repeats(result)
 
-  var due = List<Timer>()
+  var due = List<Line>()
   while @first_deadline() is some(first) and first <= now {
     invariant every line in due {
-      (old self).line_at(line.key, now) == line
-        and @pending.get(line.key) == line.rest()
-        and if @pending.get(line.key) is some(timer) { timer.is_waiting() }
+      (old self).line_at(line.timer.key, now) == line
+        and @pending.get(line.timer.key) == line.rest()
+        and if @pending.get(line.timer.key) is some(rest) { rest.is_waiting }
     }
 
     invariant every key: Key {
@@ -220,11 +225,11 @@ pub fn Schedule.take_due(edit self, now: Int) -> List<Timer> {
 
     // What has been taken comes before all that remains, which is why `due` is in order.
     invariant is_in_firing_order(due) and has_no_repeats(due)
-    invariant every timer in due { @is_first(timer) }
+    invariant every line in due { @is_first(line.timer) }
 
-    timer = (@pop() else continue).fired_at(now)
-    if timer.rest() is some(rest) { @restore(rest) }
-    due.push(timer)
+    line = (@pop() else continue).fired_at(now)
+    if line.rest() is some(rest) { @restore(rest) }
+    due.push(line)
   }
 
   @shrink_heap()
@@ -234,15 +239,14 @@ pub fn Schedule.take_due(edit self, now: Int) -> List<Timer> {
 // No pending timer has to fire before this one.
 spec fn Schedule.is_first(self, timer: Timer) -> Bool {
   every key: Key {
-    if @pending.get(key) is some(other) and not other.is_waiting() { may_precede(timer, other) }
+    if @pending.get(key) is some(other) and not other.is_waiting { may_precede(timer, other.timer) }
   }
 }
 
 // Removes the heap's first entry, and returns its timer if that's still pending.
 fn Schedule.pop(edit self) -> Timer? {
   claim if result is some(timer) {
-    (old @pending).get(timer.key) == timer
-      and not timer.is_waiting()
+    (old @pending).get(timer.key) == Pending { timer, is_waiting: false }
       and not @pending.has(timer.key)
       and (old self).first_deadline() == timer.deadline
       and (old self).is_first(timer)
@@ -254,9 +258,9 @@ fn Schedule.pop(edit self) -> Timer? {
 
   entry = try @heap.pop(is_sooner)
   if not is_live(entry, @pending) { return none }
-  timer = try @pending.remove(entry.key)
-  @repeating_count -= repeating_in(timer)
-  timer
+  removed = try @pending.remove(entry.key)
+  @repeating_count -= repeating_in(removed.timer)
+  removed.timer
 }
 
 // These are an owner's pending timers whose ids come after `after`, in order of id. The only ones
@@ -264,14 +268,14 @@ fn Schedule.pop(edit self) -> Timer? {
 pub spec fn Schedule.is_page(self, timers: [Timer], owner: Str, after: Str, limit: Int) -> Bool {
   timers.size <= limit
     and (every timer in timers {
-      timer.key.owner == owner and timer.key.id > after and @pending.get(timer.key) == timer
+      timer.key.owner == owner and timer.key.id > after and @pending.get(timer.key)?.timer == timer
     })
     and (every i in 0..timers.size {
       every j in 0..i { timers[j].key.id < timers[i].key.id }
     })
     and every key: Key {
-      if key.owner == owner and key.id > after and @pending.get(key) is some(timer) {
-        timers.has(timer)
+      if key.owner == owner and key.id > after and @pending.get(key) is some(pending) {
+        timers.has(pending.timer)
           or (timers.size == limit and every shown in timers { shown.key.id < key.id })
       }
     }
@@ -291,7 +295,7 @@ pub fn Schedule.page(self, owner: Str, after: Str, limit: Size) -> List<Timer> {
   prove every entry in entries {
     entry.key > Key { owner, id: after }
       and @pending.get(entry.key) == entry.value
-      and entry.value.key == entry.key
+      and entry.value.timer.key == entry.key
   }
 
   prove every key: Key {
@@ -306,11 +310,11 @@ pub fn Schedule.page(self, owner: Str, after: Str, limit: Size) -> List<Timer> {
       and timers.size <= entries.size
       and identical(_rest.entries(), entries[timers.size..])
     invariant every i in 0..timers.size {
-      timers[i] == entries[i].value and timers[i].key.owner == owner
+      timers[i] == entries[i].value.timer and timers[i].key.owner == owner
     }
 
-    if entry.value.key.owner != owner or timers.size == limit { break }
-    timers.push(entry.value)
+    if entry.value.timer.key.owner != owner or timers.size == limit { break }
+    timers.push(entry.value.timer)
   }
 
   timers

@@ -7,7 +7,7 @@ fn schedule_of(timers: [(Str, Deadline)]) -> Schedule {
 }
 
 fn Schedule.due_ids(edit self, now: Int) -> Text {
-  @take_due(now).map(timer => timer.key.id).join(" ")
+  @take_due(now).map(line => line.timer.key.id).join(" ")
 }
 
 test "timers come out by deadline, and then in the order in which they were set" {

@@ -3,11 +3,11 @@ part of state
 
 // ## What one row says
 
-spec fn Row.pending_after(self, before: Timer?, key: Key) -> Timer? {
+spec fn Row.pending_after(self, before: Pending?, key: Key) -> Pending? {
   match self {
-    :pending(timer) if timer.key == key => timer
-    :waiting(_, line) if line.key == key => line.rest()
-    :moved(_, line, next) if line.key == key => line.rest()?.moved_to(next)
+    :pending(saved) if saved.key == key => Pending { timer: saved.timer() }
+    :waiting(_, saved) if saved.key == key => saved.line().rest()
+    :moved(_, saved, next) if saved.key == key => saved.line().rest()?.moved_to(next)
     else => before
   }
 }
@@ -15,23 +15,23 @@ spec fn Row.pending_after(self, before: Timer?, key: Key) -> Timer? {
 spec fn Row.last_number_after(self, before: Int, owner: Str) -> Int {
   match self {
     :last_batch(name, number) if name == owner => max(before, number)
-    :fired(number, timer) | :waiting(number, timer) | :moved(number, timer, _)
-      if timer.key.owner == owner => max(before, number)
+    :fired(number, saved) | :waiting(number, saved) | :moved(number, saved, _)
+      if saved.key.owner == owner => max(before, number)
     else => before
   }
 }
 
-spec fn Row.timers_for(self, owner: Str, number: Int) -> [Timer] {
+spec fn Row.lines_for(self, owner: Str, number: Int) -> [Line] {
   match self {
-    :fired(batch, timer) | :waiting(batch, timer) | :moved(batch, timer, _)
-      if batch == number and timer.key.owner == owner => [timer]
+    :fired(batch, saved) | :waiting(batch, saved) | :moved(batch, saved, _)
+      if batch == number and saved.key.owner == owner => [saved.line()]
     else => []
   }
 }
 
 // ## What a series of rows says
 
-spec fn pending_in(rows: [Row], key: Key) -> Timer? {
+spec fn pending_in(rows: [Row], key: Key) -> Pending? {
   last = try rows.last()
   last.pending_after(pending_in(rows[..rows.size - 1], key), key)
 }
@@ -41,9 +41,9 @@ spec fn last_number_in(rows: [Row], owner: Str) -> Int {
   last.last_number_after(last_number_in(rows[..rows.size - 1], owner), owner)
 }
 
-spec fn fired_in(rows: [Row], owner: Str, number: Int) -> [Timer] {
+spec fn fired_in(rows: [Row], owner: Str, number: Int) -> [Line] {
   last = rows.last() else return []
-  fired_in(rows[..rows.size - 1], owner, number) + last.timers_for(owner, number)
+  fired_in(rows[..rows.size - 1], owner, number) + last.lines_for(owner, number)
 }
 
 spec fn State.is_described_by(self, rows: [Row]) -> Bool {
@@ -53,7 +53,7 @@ spec fn State.is_described_by(self, rows: [Row]) -> Bool {
 
 spec fn State.has_outbox_in(self, rows: [Row], owner: Str) -> Bool {
   last_number_in(rows, owner) == @last_number(owner) and every number: Int {
-    fired_in(rows, owner, number) == @outboxes.timers(owner, number)
+    fired_in(rows, owner, number) == @outboxes.lines(owner, number)
   }
 }
 
@@ -74,7 +74,7 @@ spec fn State.has_pending_in(self, rows: [Row]) -> Bool {
     and every owner: Text {
       every number: Int {
         every line in fired_in(rows, owner, number) {
-          pending_in(rows, line.key) == @pending(line.key)
+          pending_in(rows, line.timer.key) == @pending(line.timer.key)
         }
       }
     }
@@ -90,11 +90,11 @@ spec fn differ_only_for(before: [Row], after: [Row], owner: Str) -> Bool {
   }
 }
 
-// The only difference in the outboxes is that these timers have been added to that batch.
-spec fn has_gained(before: [Row], after: [Row], owner: Str, number: Int, timers: [Timer]) -> Bool {
+// The only difference in the outboxes is that these lines have been added to that batch.
+spec fn has_gained(before: [Row], after: [Row], owner: Str, number: Int, lines: [Line]) -> Bool {
   differ_only_for(before, after, owner)
     and last_number_in(after, owner) == last_number_in(before, owner)
-    and fired_in(after, owner, number) == fired_in(before, owner, number) + timers
+    and fired_in(after, owner, number) == fired_in(before, owner, number) + lines
     and every other: Int {
       other == number or fired_in(after, owner, other) == fired_in(before, owner, other)
     }

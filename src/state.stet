@@ -7,7 +7,9 @@ import ./ids { Ids, same_keys_give_same_count }
 import ./outbox { Batch, Outbox, ends_before, is_one_page }
 import ./outboxes { Outboxes }
 import ./schedule { Schedule }
-import ./timer { Deadline, Key, Repeat, Timer, has_key, has_no_repeats, is_in_firing_order }
+import ./timer {
+  Deadline, Key, Line, Pending, Repeat, Timer, has_key, has_no_repeats, is_in_firing_order,
+}
 
 pub type Refusal =
   | exists       // The client already has a timer with that id.
@@ -32,14 +34,16 @@ pub type State {
   }
   // A pending timer is waiting just while it's in a batch, so it can't fire into a second one.
   claim every key: Key {
-    if @schedule.pending.get(key) is some(timer) { timer.is_waiting() == @outboxes.has_fired(key) }
+    if @schedule.pending.get(key) is some(pending) {
+      pending.is_waiting == @outboxes.has_fired(key)
+    }
   }
   // What's pending of it is what its line doesn't count, though that may have been moved.
   claim every owner: Text {
     every number: Int {
-      every line in @outboxes.timers(owner, number) {
-        if @schedule.pending.get(line.key) is some(timer) {
-          timer == line.rest()?.moved_to(timer.deadline)
+      every line in @outboxes.lines(owner, number) {
+        if @schedule.pending.get(line.timer.key) is some(pending) {
+          line.runs > 0 and pending == line.rest()?.moved_to(pending.timer.deadline)
         }
       }
     }
@@ -55,7 +59,7 @@ pub type State {
     }
   }
 
-pub spec fn State.pending(self, key: Key) -> Timer? { @schedule.pending.get(key) }
+pub spec fn State.pending(self, key: Key) -> Pending? { @schedule.pending.get(key) }
 
 pub spec fn State.last_number(self, owner: Str) -> Int { @outboxes.last_number(owner) }
 
@@ -71,7 +75,7 @@ pub spec fn State.timer_count(self, owner: Str) -> Int { @ids_in_use.count(owner
 
 // How many of a batch's timers have no occurrence left, and so end with its ACK.
 pub spec fn State.finished_count(self, owner: Str, number: Int) -> Int {
-  @outboxes.timers(owner, number).count(line => not @schedule.pending.has(line.key))
+  @outboxes.lines(owner, number).count(line => not @schedule.pending.has(line.timer.key))
 }
 
 // The only change to the counts is that this owner's has grown by `change`.
@@ -108,14 +112,14 @@ pub fn State.set(
 
   claim @counts_differ_by(old self, key.owner, if succeeds { 1 } else { 0 })
   claim if succeeds {
-    @pending(key) is some(timer)
+    @pending(key) is some(Pending { timer, is_waiting })
       and timer.deadline == deadline
       and timer.payload == payload
       and timer.repeat?.value == repeat
-      and not timer.is_waiting()
+      and not is_waiting
       // Of the timers with its deadline, it will be the last to fire.
       and every other: Key {
-        if (old self).pending(other) is some(earlier) { earlier.serial < timer.serial }
+        if (old self).pending(other) is some(earlier) { earlier.timer.serial < timer.serial }
       }
   }
 
@@ -146,19 +150,19 @@ pub fn State.cancel(edit self, key: Key) {
   )
   claim identical(@outboxes, old @outboxes)
 
-  timer = @schedule.remove(key) else {
+  removed = @schedule.remove(key) else {
     fail if @ids_in_use.has(key) { Refusal.fired } else { Refusal.unknown }
   }
 
   // A waiting timer's line stays in its batch, and keeps the id until that's acknowledged.
-  if not timer.is_waiting() { @ids_in_use.remove(key) }
+  if not removed.is_waiting { @ids_in_use.remove(key) }
 }
 
 // Gives a pending timer a new deadline. If it's waiting, it goes on waiting, and its line stays as
 // it is.
 pub fn State.move(edit self, key: Key, deadline: Deadline) {
-  claim if (old self).pending(key) is some(timer) {
-    if timer.can_move_to(deadline) { succeeds } else { fails Refusal.invalid }
+  claim if (old self).pending(key) is some(pending) {
+    if pending.timer.can_move_to(deadline) { succeeds } else { fails Refusal.invalid }
   } else if @outboxes.has_fired(key) {
     fails Refusal.fired
   } else {
@@ -171,11 +175,11 @@ pub fn State.move(edit self, key: Key, deadline: Deadline) {
   claim every other: Key { other == key or @pending(other) == (old self).pending(other) }
   claim identical(@outboxes, old @outboxes) and identical(@ids_in_use, old @ids_in_use)
 
-  timer = @schedule.pending.get(key) else {
+  pending = @schedule.pending.get(key) else {
     fail if @ids_in_use.has(key) { Refusal.fired } else { Refusal.unknown }
   }
 
-  if timer.repeat is some(repeat) and not repeat.fits(deadline) { fail Refusal.invalid }
+  if pending.timer.repeat is some(repeat) and not repeat.fits(deadline) { fail Refusal.invalid }
   @schedule.move(key, deadline)
 }
 
@@ -187,7 +191,7 @@ pub fn State.tick(edit self, now: Int) -> List<Text> {
       @pending(key) == line.rest()
         and result.has(key.owner)
         and @outboxes.last_batch(key.owner) is some(batch)
-        and batch.timers.value.has(line)
+        and batch.lines.value.has(line)
     } else {
       @pending(key) == (old self).pending(key)
     }
@@ -198,12 +202,12 @@ pub fn State.tick(edit self, now: Int) -> List<Text> {
     if result.has(owner) {
       @outboxes.has_one_more_batch(old @outboxes, owner)
         and @outboxes.last_batch(owner) is some(batch)
-        and is_in_firing_order(batch.timers.value)
-        and has_no_repeats(batch.timers.value)
-        and every timer in batch.timers.value {
-          timer.key.owner == owner
-            and timer.deadline <= now
-            and (old @schedule).line_at(timer.key, now) == timer
+        and is_in_firing_order(batch.lines.value)
+        and has_no_repeats(batch.lines.value)
+        and every line in batch.lines.value {
+          line.timer.key.owner == owner
+            and line.timer.deadline <= now
+            and (old @schedule).line_at(line.timer.key, now) == line
         }
     } else {
       @outboxes.is_same_for(old @outboxes, owner)
@@ -213,7 +217,7 @@ pub fn State.tick(edit self, now: Int) -> List<Text> {
   // No batch is made for an owner that has nothing due.
   claim every owner in result {
     any key: Key {
-      key.owner == owner and (old self).pending(key) is some(timer) and timer.is_due(now)
+      key.owner == owner and (old self).pending(key) is some(pending) and pending.is_due(now)
     }
   }
 
@@ -237,7 +241,7 @@ pub fn State.acknowledge(edit self, owner: Str, number: Int) {
 
   // Only the timers that were waiting for this batch change, and they only stop waiting.
   claim every key: Key {
-    if has_key((old @outboxes).timers(owner, number), key) {
+    if has_key((old @outboxes).lines(owner, number), key) {
       @pending(key) == (old self).pending(key)?.resumed()
     } else {
       @pending(key) == (old self).pending(key)
@@ -250,15 +254,15 @@ pub fn State.acknowledge(edit self, owner: Str, number: Int) {
 
   if not 1 <= number <= @outboxes.last_number(owner) { fail Refusal.unknown }
   batch = @outboxes.remove(owner, number) else return
-  release(owner, batch.timers.value, edit @schedule, edit @ids_in_use)
+  release(owner, batch.lines.value, edit @schedule, edit @ids_in_use)
 }
 
 // Lets the timers of an acknowledged batch go on to their next occurrences, or frees their ids.
-fn release(owner: Str, lines: [Timer], edit schedule: Schedule, edit ids: Ids) {
+fn release(owner: Str, lines: [Line], edit schedule: Schedule, edit ids: Ids) {
   proved require has_no_repeats(lines) and every line in lines {
-    line.key.owner == owner
-      and ids.has(line.key)
-      and if schedule.pending.has(line.key) { line.is_waiting() }
+    line.timer.key.owner == owner
+      and ids.has(line.timer.key)
+      and if schedule.pending.has(line.timer.key) { line.timer.repeat is not none }
   }
 
   claim is_released(owner, lines, old schedule, schedule, old ids, ids)
@@ -266,14 +270,14 @@ fn release(owner: Str, lines: [Timer], edit schedule: Schedule, edit ids: Ids) {
   for at, line in lines {
     invariant is_released(owner, lines[..at], old schedule, schedule, old ids, ids)
 
-    goes_on = line.is_waiting() and schedule.resume(line.key)
-    if not goes_on { ids.remove(line.key) }
+    goes_on = line.timer.repeats() and schedule.resume(line.timer.key)
+    if not goes_on { ids.remove(line.timer.key) }
   }
 }
 
 spec fn is_released(
   owner: Str,
-  lines: [Timer],
+  lines: [Line],
   before: Schedule,
   after: Schedule,
   ids_before: Ids,
@@ -292,7 +296,11 @@ spec fn is_released(
     and every name: Text {
       ids_after.count(name)
         == ids_before.count(name)
-          - if name == owner { lines.count(line => not before.pending.has(line.key)) } else { 0 }
+          - if name == owner {
+            lines.count(line => not before.pending.has(line.timer.key))
+          } else {
+            0
+          }
     }
 }
 
@@ -322,11 +330,34 @@ pub fn State.batches_after(self, owner: Str, after: Int, limit: Size) -> List<Ba
 
 // ## Snapshots
 
+// How a snapshot holds both a line and a pending timer. The second is saved with no runs.
+pub data SavedTimer {
+  key: Key,
+  deadline: Deadline,
+  serial: Int,
+  payload: Frozen<Text>,
+  repeat: Frozen<Repeat>? = none,
+  runs: Size = 0,
+}
+
+pub SavedTimer is Bytes
+
+fn SavedTimer.new(take timer: Timer, runs: Size = 0) -> SavedTimer {
+  Timer { key, deadline, serial, payload, repeat } = take timer
+  SavedTimer { key, deadline, serial, payload, repeat, runs }
+}
+
+fn SavedTimer.timer(self) -> Timer {
+  Timer { key: @key, deadline: @deadline, serial: @serial, payload: @payload, repeat: @repeat }
+}
+
+fn SavedTimer.line(self) -> Line { Line { timer: @timer(), runs: @runs } }
+
 pub type Row =
-  | pending(Timer)
-  | fired(batch: Int, timer: Timer)
-  | waiting(batch: Int, timer: Timer)                // It's in a batch, and its rest is pending.
-  | moved(batch: Int, timer: Timer, next: Deadline)  // The same, but its rest has been moved.
+  | pending(SavedTimer)                                   // It isn't waiting.
+  | fired(batch: Int, timer: SavedTimer)                  // It's a line, and has no rest.
+  | waiting(batch: Int, timer: SavedTimer)                // It's a line, and its rest is pending.
+  | moved(batch: Int, timer: SavedTimer, next: Deadline)  // The same, but its rest has been moved.
   | last_batch(owner: Text, number: Int)
 
 pub Row is Bytes
@@ -349,26 +380,27 @@ pub State is state_machine.InRows {
     claim every owner: Text {
       @last_number(owner) == row.last_number_after((old self).last_number(owner), owner)
         and every number: Int {
-          @outboxes.timers(owner, number)
-            == (old @outboxes).timers(owner, number) + row.timers_for(owner, number)
+          @outboxes.lines(owner, number)
+            == (old @outboxes).lines(owner, number) + row.lines_for(owner, number)
         }
     }
 
     match row {
-      :pending(timer) => {
-        if timer.is_waiting() { panic("a waiting timer is saved with its batch") }
-        if not @ids_in_use.add(timer.key) { panic("a snapshot has each timer once") }
-        @schedule.restore(timer)
+      :pending(saved) => {
+        if saved.runs > 0 { panic("a waiting timer is saved with its batch") }
+        if not @ids_in_use.add(saved.key) { panic("a snapshot has each timer once") }
+        @schedule.restore(Pending { timer: saved.timer() })
       }
-      :fired(batch, timer) => {
-        if not @ids_in_use.add(timer.key) { panic("a snapshot has each timer once") }
-        @outboxes.restore_timer(batch, timer)
+      :fired(batch, saved) => {
+        if not @ids_in_use.add(saved.key) { panic("a snapshot has each timer once") }
+        @outboxes.restore_line(batch, saved.line())
       }
-      :waiting(batch, timer) | :moved(batch, timer, _) => {
-        if not timer.is_waiting() { panic("a waiting timer's batch counts some of its runs") }
-        rest = timer.rest() else panic("a waiting timer has an occurrence left")
-        if not @ids_in_use.add(timer.key) { panic("a snapshot has each timer once") }
-        @outboxes.restore_timer(batch, timer)
+      :waiting(batch, saved) | :moved(batch, saved, _) => {
+        line = saved.line()
+        if line.runs == 0 { panic("a waiting timer's batch counts some of its runs") }
+        rest = line.rest() else panic("a waiting timer has an occurrence left")
+        if not @ids_in_use.add(saved.key) { panic("a snapshot has each timer once") }
+        @outboxes.restore_line(batch, line)
         @schedule.restore(if row is :moved(_, _, next) { rest.moved_to(next) } else { rest })
       }
       :last_batch(owner, number) => @outboxes.restore_last_number(owner, number)
@@ -399,7 +431,9 @@ fn State.save_rows(self, save: fn(take Row)) -> ProofOnly<List<Row>> {
 
     invariant every owner: Text { has_nothing_for(saved, owner) }
 
-    if not entry.value.is_waiting() { save_row(:pending(entry.value), save, edit saved) }
+    if not entry.value.is_waiting {
+      save_row(:pending(SavedTimer(entry.value.timer)), save, edit saved)
+    }
   }
 
   for owner, outbox in @outboxes.by_owner {
@@ -442,11 +476,11 @@ fn State.save_outbox(
     }
 
     invariant every number: Int {
-      fired_in(saved, owner, number) == @outboxes.timers(owner, number)
+      fired_in(saved, owner, number) == @outboxes.lines(owner, number)
         or any later in _rest.entries() { later.key == number }
     }
 
-    prove @outboxes.timers(owner, entry.key) == entry.value.timers.value
+    prove @outboxes.lines(owner, entry.key) == entry.value.lines.value
     @save_batch(owner, entry.value, save, edit saved)
   }
 }
@@ -458,21 +492,22 @@ fn State.save_batch(
   save: fn(take Row),
   edit saved: ProofOnly<List<Row>>,
 ) {
-  proved require batch.timers.value == @outboxes.timers(owner, batch.number)
+  proved require batch.lines.value == @outboxes.lines(owner, batch.number)
   proved require @has_pending_in(saved)
   proved require batch.number <= last_number_in(saved, owner)
-  claim has_gained(old saved, saved, owner, batch.number, batch.timers.value)
+  claim has_gained(old saved, saved, owner, batch.number, batch.lines.value)
   claim @has_pending_in(saved)
 
-  for at, timer in batch.timers.value {
-    invariant has_gained(old saved, saved, owner, batch.number, batch.timers.value[..at])
+  for at, line in batch.lines.value {
+    invariant has_gained(old saved, saved, owner, batch.number, batch.lines.value[..at])
     invariant @has_pending_in(saved)
 
-    if timer.is_waiting() and @schedule.pending.get(timer.key) is some(rest) {
-      row: Row = if timer.rest()?.deadline == rest.deadline {
+    timer = SavedTimer(line.timer, line.runs)
+    if line.timer.repeats() and @schedule.pending.get(line.timer.key) is some(rest) {
+      row: Row = if line.rest()?.timer.deadline == rest.timer.deadline {
         :waiting(batch.number, timer)
       } else {
-        :moved(batch.number, timer, rest.deadline)
+        :moved(batch.number, timer, rest.timer.deadline)
       }
 
       save_row(row, save, edit saved)

@@ -9,7 +9,7 @@ fn ann(id: Str) -> Key { Key { owner: "ann", id } }
 // Returns an owner's batches, as in "1: a b; 2: c".
 fn State.batches(self, owner: Str) -> Text {
   @batches_after(owner, 0, 1_000)
-    .map(batch => "{batch.number}: {batch.timers.value.map(timer => timer.key.id).join(" ")}")
+    .map(batch => "{batch.number}: {batch.lines.value.map(line => line.timer.key.id).join(" ")}")
     .join("; ")
 }
 
@@ -66,8 +66,8 @@ test "a snapshot keeps the order of equal deadlines, and no batch number is used
 }
 
 test "a snapshot that has a timer twice, or a batch below 1, isn't loaded" {
-  tea = Timer { key: ann("tea"), deadline: 10, serial: 0, payload: Frozen.of("") }
-  egg = Timer { ..tea, key: ann("egg") }
+  tea = SavedTimer { key: ann("tea"), deadline: 10, serial: 0, payload: Frozen.of("") }
+  egg = SavedTimer { ..tea, key: ann("egg") }
   row = each(Row.pending(tea), Row.fired(1, tea), Row.fired(0, egg))
   sim.allow_panics(1)
   expect tasks.isolated(() => reload([:pending(tea), row])) fails tasks.StopReport { .. }
@@ -75,13 +75,13 @@ test "a snapshot that has a timer twice, or a batch below 1, isn't loaded" {
 
 test "a snapshot isn't loaded if a timer would wait for no batch, or for no occurrence" {
   repeat = Frozen.of(Repeat { interval: 10, times: :exactly(2) })
-  job = Timer { key: ann("job"), deadline: 10, serial: 0, payload: Frozen.of(""), repeat }
+  job = SavedTimer { key: ann("job"), deadline: 10, serial: 0, payload: Frozen.of(""), repeat }
   row = each(
-    Row.pending(job.fired_at(10)),
+    Row.pending(SavedTimer { ..job, runs: 1 }),
     Row.waiting(1, job),
-    Row.waiting(1, job.fired_at(20)),
+    Row.waiting(1, SavedTimer { ..job, runs: 2 }),
     Row.moved(1, job, 5),
-    Row.moved(1, job.fired_at(20), 5),
+    Row.moved(1, SavedTimer { ..job, runs: 2 }, 5),
   )
   sim.allow_panics(1)
   expect tasks.isolated(() => reload([row])) fails tasks.StopReport { .. }
@@ -260,9 +260,9 @@ fn pending_line(timer: Timer) -> Text {
 fn State.view(self, who: Who) -> List<Text> {
   var lines = @schedule.page(who.name, "", 1_000).map(timer => pending_line(timer))
   for batch in @batches_after(who.name, 0, 1_000) {
-    for timer in batch.timers.value {
-      line = "{batch.number}: {described(timer)}"
-      lines.push(if timer.repeat is none { line } else { "{line}, {timer.runs} runs" })
+    for line in batch.lines.value {
+      text = "{batch.number}: {described(line.timer)}"
+      lines.push(if line.timer.repeat is none { text } else { "{text}, {line.runs} runs" })
     }
   }
 

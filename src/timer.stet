@@ -1,5 +1,5 @@
-// A timer, and the limits on its parts.
-import bytes { Bytes }
+// A timer and the limits on its parts, and the two places where a timer can be: pending, or as a
+// line in a batch. A repeating timer can be in both at once.
 
 pub const max_id_size = 64
 pub const max_payload_size = 4_096
@@ -36,18 +36,29 @@ pub data Timer {
 
   // A SET's timer has none. It's Frozen so that such timers, which are most, stay small.
   repeat: Frozen<Repeat>? = none,
-
-  // How many of a repeating timer's occurrences its batch counts, or 0 if it's in no batch. In the
-  // batch they begin at the deadline. What's still pending of the timer has already left them out.
-  runs: Size = 0,
 }
 
-pub Timer is Bytes
+// A timer that has yet to fire, or to fire again. Its deadline is that of the first occurrence that
+// no batch has counted.
+pub data Pending {
+  timer: Timer,
 
-// A timer doesn't fire again until the batch that counts its runs is acknowledged.
-pub fn Timer.is_waiting(self) -> Bool { @runs > 0 }
+  // It has a line in a batch, and doesn't fire again until that batch is acknowledged.
+  is_waiting: Bool = false,
+}
 
-pub spec fn Timer.is_due(self, now: Int) -> Bool { not @is_waiting() and @deadline <= now }
+// A timer as it was when a tick put it in a batch.
+pub data Line {
+  timer: Timer,
+
+  // How many of a repeating timer's occurrences the line counts, beginning with the one at its
+  // deadline. It's 0 for a SET's timer.
+  runs: Size,
+}
+
+pub fn Timer.repeats(self) -> Bool { @repeat is not none }
+
+pub spec fn Pending.is_due(self, now: Int) -> Bool { not @is_waiting and @timer.deadline <= now }
 
 // The time of a repeating timer's occurrence. They're numbered from 0.
 pub spec fn Repeat.time_of(self, deadline: Int, index: Int) -> Int { deadline + index * @interval }
@@ -81,44 +92,45 @@ pub fn Repeat.fits(self, deadline: Deadline) -> Bool {
   }
 }
 
-// Returns the timer as it goes into the batch of a tick at `now`.
-pub fn Timer.fired_at(take self, now: Int) -> Timer {
+// Returns the timer's line in the batch of a tick at `now`.
+pub fn Timer.fired_at(take self, now: Int) -> Line {
   claim never panics
-  claim result == Timer { ..old self, runs: result.runs }
+  claim result.timer == old self
 
   // **Runs** are just the occurrences that the tick has reached.
-  claim if result.repeat is some(repeat) {
+  claim if result.timer.repeat is some(repeat) {
     every index: Int {
       (0 <= index < result.runs)
-        == (result.has_occurrence(index) and repeat.time_of(result.deadline, index) <= now)
+        == (result.timer.has_occurrence(index)
+          and repeat.time_of(result.timer.deadline, index) <= now)
     }
   } else {
-    result == old self
+    result.runs == 0
   }
 
-  claim if result.repeat is not none and result.deadline <= now { result.is_waiting() }
+  claim if result.timer.repeat is not none and result.timer.deadline <= now { result.runs > 0 }
 
-  repeat = @repeat else return self
+  repeat = @repeat else return Line { timer: self, runs: 0 }
   reached = count_until(@deadline, repeat.interval, now)
   runs = if repeat.times is :exactly(count) { min(count, reached) } else { reached }
-  Timer { ..self, runs }
+  Line { timer: self, runs }
 }
 
-// Returns what's still pending of a batch's line, which is the occurrences after its runs, or none
-// if there aren't any. It's waiting for that batch.
-pub fn Timer.rest(self) -> Timer? {
+// Returns what's still pending of a line's timer, which is the occurrences after its runs, or none
+// if there aren't any. It's waiting for that line's batch.
+pub fn Line.rest(self) -> Pending? {
   claim never panics
-  claim (result is not none) == @has_occurrence(@runs)
+  claim (result is not none) == @timer.has_occurrence(@runs)
 
   // **No drift.** It's the same timer, from its first occurrence that isn't one of the runs.
   claim if result is some(rest) {
-    rest.key == @key
-      and rest.serial == @serial
-      and rest.payload == @payload
-      and rest.runs == @runs
-      and @repeat is some(was)
-      and rest.repeat is some(repeat)
-      and rest.deadline == was.time_of(@deadline, @runs)
+    rest.is_waiting
+      and rest.timer.key == @timer.key
+      and rest.timer.serial == @timer.serial
+      and rest.timer.payload == @timer.payload
+      and @timer.repeat is some(was)
+      and rest.timer.repeat is some(repeat)
+      and rest.timer.deadline == was.time_of(@timer.deadline, @runs)
       and repeat.interval == was.interval
       and match was.times {
         :exactly(count) => repeat.times is :exactly(left) and left == count - @runs
@@ -126,19 +138,20 @@ pub fn Timer.rest(self) -> Timer? {
       }
   }
 
-  repeat = try @repeat
-  if @runs >= count_until(@deadline, repeat.interval, max_deadline) { return none }
-  deadline = @deadline + @runs * repeat.interval
+  repeat = try @timer.repeat
+  if @runs >= count_until(@timer.deadline, repeat.interval, max_deadline) { return none }
+  deadline = @timer.deadline + @runs * repeat.interval
   times: Times = match repeat.times {
     :exactly(count) => :exactly(try Count.of(count - @runs))
     :forever => :forever
   }
 
-  Timer { ..self, deadline, repeat: Frozen.of(Repeat { ..repeat.value, times }) }
+  timer = Timer { ..@timer, deadline, repeat: Frozen.of(Repeat { ..repeat.value, times }) }
+  Pending { timer, is_waiting: true }
 }
 
 // Returns a pending timer as it is once its batch has been acknowledged.
-pub fn Timer.resumed(self) -> Timer { Timer { ..self, runs: 0 } }
+pub fn Pending.resumed(self) -> Pending { Pending { ..self, is_waiting: false } }
 
 // The last of a numbered series has to stay within the year 9999.
 pub spec fn Timer.can_move_to(self, deadline: Int) -> Bool {
@@ -148,25 +161,27 @@ pub spec fn Timer.can_move_to(self, deadline: Int) -> Bool {
 }
 
 // Returns a pending timer with a new deadline. Its later occurrences, if any, follow from there.
-pub fn Timer.moved_to(self, deadline: Deadline) -> Timer { Timer { ..self, deadline } }
+pub fn Pending.moved_to(self, deadline: Deadline) -> Pending {
+  Pending { ..self, timer: Timer { ..@timer, deadline } }
+}
 
 // Timers fire by deadline, and then in the order in which they were set.
 pub spec fn may_precede(a: Timer, b: Timer) -> Bool {
   a.deadline < b.deadline or (a.deadline == b.deadline and a.serial <= b.serial)
 }
 
-pub spec fn is_in_firing_order(timers: [Timer]) -> Bool {
-  every i in 0..timers.size {
-    every j in 0..i { may_precede(timers[j], timers[i]) }
+pub spec fn is_in_firing_order(lines: [Line]) -> Bool {
+  every i in 0..lines.size {
+    every j in 0..i { may_precede(lines[j].timer, lines[i].timer) }
   }
 }
 
-pub spec fn has_no_repeats(timers: [Timer]) -> Bool {
-  every i in 0..timers.size {
-    every j in 0..i { timers[j].key != timers[i].key }
+pub spec fn has_no_repeats(lines: [Line]) -> Bool {
+  every i in 0..lines.size {
+    every j in 0..i { lines[j].timer.key != lines[i].timer.key }
   }
 }
 
-pub spec fn has_key(timers: [Timer], key: Key) -> Bool {
-  any timer in timers { timer.key == key }
+pub spec fn has_key(lines: [Line], key: Key) -> Bool {
+  any line in lines { line.timer.key == key }
 }

@@ -11,9 +11,10 @@ fn repeating(deadline: Deadline, interval: Interval, times: Times) -> Timer {
 test "a tick counts the occurrences that it has reached, and the rest keep their times" {
   (now, runs) = each((1_000, 1), (1_499, 1), (1_500, 2), (2_999, 4))
   fired = repeating(1_000, 500, :exactly(5)).fired_at(now)
-  expect fired.deadline == 1_000 and fired.runs == runs
-  expect fired.rest()?.runs == runs
-  expect fired.rest()?.resumed() == repeating(1_000 + runs * 500, 500, :exactly(5 - runs))
+  expect fired.timer.deadline == 1_000 and fired.runs == runs
+  timer = repeating(1_000 + runs * 500, 500, :exactly(5 - runs))
+  expect fired.rest() == Pending { timer, is_waiting: true }
+  expect fired.rest()?.resumed() == Pending { timer, is_waiting: false }
 }
 
 test "a late tick counts no more occurrences than there are" {
@@ -24,7 +25,7 @@ test "a late tick counts no more occurrences than there are" {
 test "forever lasts to the end of the year 9999, whatever the clock says" {
   rare = repeating(0, max_deadline, :forever)
   expect rare.fired_at(max_deadline - 1).rest()?.resumed()
-    == repeating(max_deadline, max_deadline, :forever)
+    == Pending { timer: repeating(max_deadline, max_deadline, :forever) }
 
   fired = rare.fired_at(each(max_deadline, Int.max_value()))
   expect fired.runs == 2 and fired.rest() is none
@@ -41,5 +42,5 @@ test "any timer that's due fires at least once, and what's left of it isn't due"
 ) {
   fired = repeating(deadline, repeat.interval, repeat.times).fired_at(max(now, deadline))
   expect fired.runs >= 1
-  if fired.rest() is some(rest) { expect rest.deadline > max(now, deadline) }
+  if fired.rest() is some(rest) { expect rest.timer.deadline > max(now, deadline) }
 }
