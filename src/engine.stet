@@ -193,5 +193,8 @@ pub fn has_room_for_timers() -> Bool {
   count == 0 or config.has_memory_for_growth(count * room_to_repeat)
 }
 
-// Returns the Notify that's woken when an owner has a new batch, or signs in again.
+// Returns the Notify that has an owner's connection look up its batches again. A connection can
+// only wait on one while it reads, so three things wake this: a tick that makes a batch for the
+// owner, a sign-in that replaces the connection, and its own Output, once that has sent a page of
+// batches.
 pub fn news_for(owner: Str) -> tasks.Notify { state_machine.on_change(owner) }

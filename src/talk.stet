@@ -1,5 +1,5 @@
 // Handles one connection: it signs the client in, and then runs its requests and looks up its
-// batches. output.stet sends what comes of them.
+// batches. sender.stet sends what comes of them, and waits.stet has its waits for the client.
 import net
 import tasks
 import server/auth_throttle
@@ -8,19 +8,17 @@ import server/listener
 import ./engine { Command, Engine }
 import ./output { Output }
 import ./protocol { Change, Goodbye, Reply, Request }
+import ./sender
 import ./sessions { Session, Sessions, check_not_replaced }
 import ./timer { Key }
+import ./waits
 
 pub const options: listener.Options = listener.Options {
-  read_timeout: 60s,
-  shutdown_timeout: 4s,
+  read_timeout: waits.time_to_send,
+  shutdown_timeout: waits.shutdown_timeout,
   files_per_connection: 0,
   limits: tasks.Limits { cpu: :per_slice(10s), memory: 16 << 20 },
 }
-
-// How long a replaced connection may go on waiting, as it does if it isn't being read. It may hold
-// a batch that has been acknowledged, and so counts toward nobody's quota.
-const time_to_leave = 1s
 
 // Who may sign in, and how many timers each of them may have.
 pub data Access { tokens: config.Tokens, max_timers: Size }
@@ -49,7 +47,7 @@ pub fn handle_connection(edit connection: listener.Connection, access: Access) {
   {
     session = sign_in(edit connection, access)
     connection.idle_timeout = forever  // A client may only listen. TCP keepalive drops a dead one.
-    tasks.cancel_when(() => serve(edit connection, session), () => wait_until_overdue(session))
+    tasks.cancel_when(() => serve(edit connection, session), () => waits.until_overdue(session))
   } catch Goodbye(goodbye) {
     connection.send(goodbye.line())
   }
@@ -72,16 +70,10 @@ fn sign_in(edit connection: listener.Connection, access: Access) -> Session {
   session
 }
 
-fn wait_until_overdue(session: Session) {
-  if engine.news_for(session.owner).wait_until(() => Sessions.is_replaced(session)) {
-    _ = tasks.sleep(time_to_leave)
-  }
-}
-
 fn serve(edit connection: listener.Connection, session: Session) {
   socket = connection.socket
-  with Output = output.new() {
-    output.send_during(socket, session, () => converse(edit connection, session))
+  with Output = output.new(batches_sent: engine.news_for(session.owner)) {
+    sender.send_during(socket, session, () => converse(edit connection, session))
   }
 }
 
@@ -124,26 +116,13 @@ fn answer_until_woken(
   watch: tasks.Watch,
 ) {
   loop {
-    wait_for_output(edit connection, () => not Output.is_full())
+    waits.for_room(edit connection, () => not Output.is_full())
     connection.mark_idle()  // A shutdown doesn't wait for a connection that is between requests.
     line =
       connection.read_line_or(protocol.max_line_size, news, () => watch.was_woken()) else return
-    Output.on_request().wake_all()
+    waits.note_request()
     respond(edit connection, session, line)
     if watch.was_woken() { return }
-  }
-}
-
-// Requests aren't run meanwhile, but up to 64 KB of them are buffered, and show that the client is
-// still there.
-fn wait_for_output(
-  edit connection: listener.Connection,
-  test: concurrent nonblocking fn() -> Bool,
-) {
-  while not test() {
-    size = connection.buffered_size()
-    _ = connection.wait_for(Output.on_change(), 1s, test)
-    if connection.buffered_size() > size { Output.on_request().wake_all() }
   }
 }
 
@@ -245,7 +224,7 @@ fn reply_for(answer: engine.Reply) -> Reply {
 fn queue_pending(edit connection: listener.Connection, session: Session) {
   var last_id = ""
   loop {
-    wait_for_output(edit connection, () => not Output.has_pending())
+    waits.for_room(edit connection, () => not Output.has_pending())
     page = engine.pending_after(session.owner, last_id) catch _ {
       check_not_replaced(session)  // That may be what ended the wait.
       return Output.add(:replies([:unavailable]))

@@ -5,7 +5,7 @@ import sim
 import system { FakeDisk, FakeEnv }
 import test_peers { Client, PeerEvent, Step, with_peers }
 import ./main
-import ./output { timers_per_write }
+import ./sender { timers_per_write }
 
 const port = 8090
 const hello = "HELLO ann-0123456789abcdef\n"
