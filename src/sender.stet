@@ -53,6 +53,6 @@ fn write_timers<T>(socket: net.ConnId, session: Session, timers: [T], line_of: f
 }
 
 fn write(socket: net.ConnId, session: Session, lines: Str) {
-  check_not_replaced(session)  // A slow client can take a long time over an item.
+  check_not_replaced(session)  // The last write may have waited a long time for the client.
   waits.write(socket, lines)
 }

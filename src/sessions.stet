@@ -1,5 +1,6 @@
 // Says which connection is each client's newest. Only that one is served, so that two connections
 // don't both act on a batch, and a client that reconnects needn't wait for a dead one to time out.
+import error
 import ./engine
 import ./protocol { Goodbye }
 
@@ -24,6 +25,17 @@ pub fn Counts.is_replaced(self, session: Session) -> Bool {
   @sign_ins.get(session.owner) != session.number
 }
 
+// A session can only be replaced while its connection waits. So this has to come between any wait
+// and the next thing that's run or sent for the client. It waits for a request, for a write, for
+// its changes to be saved, and for a look-up.
 pub fn check_not_replaced(session: Session) {
   if Sessions.is_replaced(session) { fail Goodbye.replaced }
+}
+
+// Waits for one of the engine's look-ups, and returns none if it fails. The session is checked
+// either way, since being replaced may be what ended the wait.
+pub fn Session.look_up<R: Owned>(self, ask: fn() -> R fails error.Error) -> R? {
+  answer = some(ask()) catch _ { none }
+  check_not_replaced(self)
+  answer
 }

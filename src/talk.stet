@@ -97,12 +97,8 @@ fn converse(edit connection: listener.Connection, session: Session) {
 
 // Queues the next page of batches, if there is one. Returns the number to go on from.
 fn queue_batches(session: Session, after: Int) -> Int {
-  batches = engine.batches_after(session.owner, after) catch _ {
-    check_not_replaced(session)  // That may be what ended the wait.
-    fail Goodbye.unavailable
-  }
-
-  check_not_replaced(session)
+  batches =
+    session.look_up(() => engine.batches_after(session.owner, after)) else fail Goodbye.unavailable
   last_number = batches.last()?.number else return after
   Output.add(:batches(batches))
   last_number
@@ -127,7 +123,7 @@ fn answer_until_woken(
 }
 
 fn respond(edit connection: listener.Connection, session: Session, line: [u8]) {
-  check_not_replaced(session)
+  check_not_replaced(session)  // Reading the line was a wait.
 
   // The client may be speaking another protocol, so its later lines mustn't run as requests.
   request = protocol.parse_request(line) else fail Goodbye.syntax
@@ -153,10 +149,9 @@ fn run_changes(edit connection: listener.Connection, session: Session, first: Ch
     commands.push(command_for(session, change))
   }
 
-  // If the engine can't say, it isn't safe to add a timer. Asking it is a wait, in which a newer
-  // connection may sign in.
-  has_room = not commands.any(engine.adds_timer) or (engine.has_room_for_timers() catch _ { false })
-  check_not_replaced(session)
+  // If the engine can't say, it isn't safe to add a timer.
+  has_room =
+    not commands.any(engine.adds_timer) or session.look_up(engine.has_room_for_timers) == true
   replies = if has_room { execute(commands) } else { execute_without_adding(commands) }
 
   // A newer connection may have been sent a batch while this one's ACK of it was being saved, so
@@ -225,10 +220,8 @@ fn queue_pending(edit connection: listener.Connection, session: Session) {
   var last_id = ""
   loop {
     waits.for_room(edit connection, () => not Output.has_pending())
-    page = engine.pending_after(session.owner, last_id) catch _ {
-      check_not_replaced(session)  // That may be what ended the wait.
-      return Output.add(:replies([:unavailable]))
-    }
+    page = session.look_up(() => engine.pending_after(session.owner, last_id))
+      else return Output.add(:replies([:unavailable]))
 
     Output.add(:pending(page))
     if page.size < engine.page_size { return Output.add(:replies([:ok])) }
