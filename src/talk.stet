@@ -5,12 +5,12 @@ import tasks
 import server/auth_throttle
 import server/config
 import server/listener
+import ./changes
 import ./engine { Command, Engine }
 import ./output { Output }
-import ./protocol { Change, Goodbye, Reply, Request }
+import ./protocol { Change, Goodbye }
 import ./sender
 import ./sessions { Session, Sessions, check_not_replaced }
-import ./timer { Key }
 import ./waits
 
 pub const options: listener.Options = listener.Options {
@@ -142,36 +142,14 @@ fn run_changes(edit connection: listener.Connection, session: Session, first: Ch
     after engine.execute_all(_) returned _ { Sessions.is_replaced(session) returned false }
   }
 
-  var commands: List<Command> = [command_for(session, first)]
+  var commands: List<Command> = [changes.command_for(session, first)]
   while commands.size < engine.page_size and take_buffered_change(edit connection) is some(change) {
     invariant every command in commands { engine.sender_of(command) == session.owner }
 
-    commands.push(command_for(session, change))
+    commands.push(changes.command_for(session, change))
   }
 
-  // If the engine can't say, it isn't safe to add a timer.
-  has_room =
-    not commands.any(engine.adds_timer) or session.look_up(engine.has_room_for_timers) == true
-  replies = if has_room { execute(commands) } else { execute_without_adding(commands) }
-
-  // A newer connection may have been sent a batch while this one's ACK of it was being saved, so
-  // that ACK mustn't be confirmed.
-  check_not_replaced(session)
-  Output.add(:replies(replies))
-}
-
-fn execute(commands: [Command]) -> List<Reply> {
-  engine.execute_all(commands).map(answer => reply_for(answer))
-}
-
-// Refuses the commands that would add a timer, and runs the others.
-fn execute_without_adding(commands: [Command]) -> List<Reply> {
-  var replies = execute(commands.filter(command => not engine.adds_timer(command)))
-  for at, command in commands {
-    if engine.adds_timer(command) { replies.insert(at, :unavailable) }
-  }
-
-  replies
+  Output.add(:replies(changes.run(session, commands)))
 }
 
 // Consumes the next line only if all of it has arrived and it's a valid change.
@@ -182,37 +160,6 @@ fn take_buffered_change(edit connection: listener.Connection) -> Change? {
   :change(change) = try protocol.parse_request(line.strip_suffix("\r") else line) else return none
   connection.skip(size + 1)
   change
-}
-
-fn command_for(session: Session, change: Change) -> Command {
-  owner = session.owner
-  match change {
-    :set(id, deadline, payload) => :set(Key { owner, id }, deadline, payload, session.max_timers)
-    :repeat(id, deadline, repeat, payload) =>
-      :repeat(Key { owner, id }, deadline, repeat, payload, session.max_timers)
-    :move(id, deadline) => :move(Key { owner, id }, deadline)
-    :cancel(id) => :cancel(Key { owner, id })
-    :acknowledge(number) => :acknowledge(owner, number)
-  }
-}
-
-fn reply_for(answer: engine.Reply) -> Reply {
-  // A client is told that a change was done, or that it wasn't, only when that's known.
-  claim (result.line() == "OK\n") == (answer is :answered(_))
-  claim if answer is :failed(failure) and failure.effect is :outcome_unknown {
-    result.line() == "ERR uncertain\n"
-  }
-
-  claim if answer is :failed(failure) and failure.effect is :not_applied {
-    result.line() == "ERR unavailable\n"
-  }
-
-  match answer {
-    :answered(_) => :ok
-    :refused(reason) => :refused(reason)
-    :failed(failure) => if failure.had_no_effect() { :unavailable } else { :uncertain }
-    :looked_up(_) => panic("only commands were sent")
-  }
 }
 
 // Only one page is held at a time, so a long list holds up the requests that follow it.
