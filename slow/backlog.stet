@@ -1,8 +1,8 @@
 // The workers with a backlog that take too long for the gate, about ten minutes in all. Run this in
 // an empty folder, with the built program's path in PROGRAM and a free port in PORT.
-import ../test/workers {
-  check, expect_only_pending, far, make_backlog, on_fresh_server, pause, sign_in,
-}
+import ../test/backlog { each_timer_is_set_again }
+import ../test/harness { check, far, on_fresh_server, pause, sign_in }
+import ../test/workers { expect_only_pending, make_backlog, read_batch_or_ok }
 
 fn a_steady_worker_gets_on(count: Int, payload_size: Int, pace: Duration) {
   on_fresh_server("steady-{count}", () => {
@@ -10,7 +10,7 @@ fn a_steady_worker_gets_on(count: Int, payload_size: Int, pace: Duration) {
     began = Clock.monotonic()
     var worker = sign_in(), last = 0
     while Clock.monotonic() - began < 100s {
-      last = worker.read_batch_or_ok() else continue
+      last = read_batch_or_ok(edit worker) else continue
       pause(pace)
       worker.send("ACK {last}\n")
     }
@@ -18,7 +18,7 @@ fn a_steady_worker_gets_on(count: Int, payload_size: Int, pace: Duration) {
     pause(2s)
     check(not worker.is_reset(), "the worker would still be connected")
     worker = sign_in()
-    check(worker.read_batch_or_ok() == last + 1, "every ACK would count")
+    check(read_batch_or_ok(edit worker) == last + 1, "every ACK would count")
   })
 }
 
@@ -29,7 +29,7 @@ fn a_lease_is_changed_in_time(name: Str, request: Str, list: [Text]) {
     var worker = sign_in(), ok_count = 0, last = 0
     worker.send("SET lease {Clock.now().ms() + 10_000}\n")
     while last < 3_000 or ok_count < 2 {
-      last = worker.read_batch_or_ok() else {
+      last = read_batch_or_ok(edit worker) else {
         ok_count += 1
         continue
       }
@@ -54,7 +54,7 @@ fn a_silent_client_is_cut_off() {
     check(worker.is_reset(), "it would be cut off")
     worker = sign_in()
     for number in 1..=3_000 {
-      check(worker.read_batch_or_ok() == number, "no batch would be lost")
+      check(read_batch_or_ok(edit worker) == number, "no batch would be lost")
     }
   })
 }
@@ -62,8 +62,8 @@ fn a_silent_client_is_cut_off() {
 fn main() {
   a_steady_worker_gets_on(1_000, 1_000, 1s)
   a_steady_worker_gets_on(10_000, 20, 100ms)
-  workers.each_timer_is_set_again(10_000, 1_000)
-  workers.each_timer_is_set_again(30_000, 200)
+  each_timer_is_set_again(10_000, 1_000)
+  each_timer_is_set_again(30_000, 200)
   a_lease_is_changed_in_time("cancel", "CANCEL lease", [])
   a_lease_is_changed_in_time("move", "MOVE lease {far}", ["PENDING lease {far}"])
   a_silent_client_is_cut_off()

@@ -1,5 +1,5 @@
 // Clients that set many timers and finish with them, for test/room.stet and slow/room.stet.
-import ./workers { Worker, far, on_fresh_server, sign_in }
+import ./harness { Client, far, on_fresh_server, sign_in }
 
 const burst_size = 50_000
 
@@ -20,16 +20,16 @@ fn for_each_job(line: fn(Text) -> Text) -> List<Text> {
 
 // Sends the requests, and reads until they've all been accepted and `line_count` timers have fired.
 // Returns the ACKs for their batches.
-fn fire(edit worker: Worker, requests: [Text], line_count: Int) -> List<Text> {
+fn fire(edit client: Client, requests: [Text], line_count: Int) -> List<Text> {
   var acks = List<Text>(), sent = 0, ok_count = 0, fired_count = 0
   while ok_count < requests.size or fired_count < line_count {
     if ok_count == sent {
       group = requests[sent..].first_items(1_000)
-      worker.send(group.map(request => "{request}\n").join(""))
+      client.send(group.map(request => "{request}\n").join(""))
       sent += group.size
     }
 
-    line = worker.read_line()
+    line = client.read_line()
     match line.words().list() {
       ["OK"] => ok_count += 1
       ["BATCH", number, _] => acks.push("ACK {number}")
@@ -42,7 +42,7 @@ fn fire(edit worker: Worker, requests: [Text], line_count: Int) -> List<Text> {
 }
 
 pub fn burst(name: Str, fate: Fate) {
-  var worker = sign_in(name)
+  var client = sign_in(name)
   sets = for_each_job(id => "SET {id} {far}")
   cancels = for_each_job(id => "CANCEL {id}")
   moves = for_each_job(id => "MOVE {id} 0")
@@ -50,20 +50,20 @@ pub fn burst(name: Str, fate: Fate) {
   last_requests = match fate {
     :cancelled => sets + cancels
     :one_kept => sets + cancels[1..]
-    :fired => fire(edit worker, for_each_job(id => "SET {id} 0"), burst_size)
-    :fired_later => fire(edit worker, sets + moves, burst_size)
-    :half_cancelled => fire(edit worker, sets + cancels[..half] + moves[half..], half)
+    :fired => fire(edit client, for_each_job(id => "SET {id} 0"), burst_size)
+    :fired_later => fire(edit client, sets + moves, burst_size)
+    :half_cancelled => fire(edit client, sets + cancels[..half] + moves[half..], half)
     :moved_and_cancelled => sets + for_each_job(id => "MOVE {id} {far + 1}") + cancels
-    :repeated_to_the_end => fire(edit worker, for_each_job(id => "REPEAT {id} 0 1 2")[..half], half)
+    :repeated_to_the_end => fire(edit client, for_each_job(id => "REPEAT {id} 0 1 2")[..half], half)
     :cancelled_while_waiting =>
-      cancels[..half] + fire(edit worker, for_each_job(id => "REPEAT {id} 0 {far} 2")[..half], half)
+      cancels[..half] + fire(edit client, for_each_job(id => "REPEAT {id} 0 {far} 2")[..half], half)
   }
 
-  worker.run_all(last_requests)
+  client.run_all(last_requests.size, i => last_requests[i])
 }
 
 pub fn every_burst_fits(client_count: Int, fate: Fate) {
   on_fresh_server("{client_count}-{fate.name}", () => {
-    for client in 0..client_count { burst("c{client}", fate) }
+    for i in 0..client_count { burst("c{i}", fate) }
   })
 }

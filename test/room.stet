@@ -1,9 +1,7 @@
 // However a client finishes with its timers, the built server has to give their room back.
 // slow/room.stet does that with 40 clients.
-//
-// This starts in an empty folder, with the program's path in PROGRAM and a free port in PORT.
 import ./bursts { Fate }
-import ./workers { check, far, on_fresh_server, sign_in }
+import ./harness { check, far, on_fresh_server, sign_in }
 
 // Returns how many large timers another client can set after three have each had a burst.
 fn room_after(fate: Fate?) -> Int {
@@ -13,12 +11,12 @@ fn room_after(fate: Fate?) -> Int {
       for name in ["c0", "c1", "c2"] { bursts.burst(name, known) }
     }
 
-    var worker = sign_in("bob"), sent = 0
+    var client = sign_in("bob"), sent = 0
     while count == sent {
-      worker.send(List.filled_by(20, i => "SET {sent + i} {far} {"p".repeat(4_000)}\n").join(""))
+      client.send(List.filled_by(20, i => "SET {sent + i} {far} {"p".repeat(4_000)}\n").join(""))
       sent += 20
       for _ in 0..20 {
-        if worker.read_line() == "OK" { count += 1 }
+        if client.read_line() == "OK" { count += 1 }
       }
     }
   })
