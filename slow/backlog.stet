@@ -1,5 +1,6 @@
 // The workers with a backlog that take too long for the gate, about ten minutes in all. Run this in
 // an empty folder, with the built program's path in PROGRAM and a free port in PORT.
+import tasks
 import ../test/backlog { each_timer_is_set_again }
 import ../test/harness { check, far, on_fresh_server, pause, sign_in }
 import ../test/workers { expect_only_pending, make_backlog, read_batch_or_ok }
@@ -47,16 +48,33 @@ fn a_lease_is_changed_in_time(name: Str, request: Str, list: [Text]) {
 fn a_silent_client_is_cut_off() {
   on_fresh_server("silent", () => {
     make_backlog(3_000, 4_000)
-    var worker = sign_in()
+    worker = sign_in()
     pause(55s)
     check(not worker.is_reset(), "it would have a minute")
     pause(15s)
     check(worker.is_reset(), "it would be cut off")
-    worker = sign_in()
-    for number in 1..=3_000 {
-      check(read_batch_or_ok(edit worker) == number, "no batch would be lost")
-    }
+    expect_whole_backlog(3_000)
   })
+}
+
+// The server stops taking its requests within a few seconds, and that's when its minute begins.
+fn a_client_that_only_sends_is_cut_off() {
+  on_fresh_server("only-sends", () => {
+    make_backlog(3_000, 4_000)
+    worker = sign_in()
+    began = Clock.monotonic()
+    tasks.idle_write_timeout(2m, () => worker.flood("CANCEL nothing\n".repeat(1_000)))
+    lasted = Clock.monotonic() - began
+    check(60s <= lasted <= 75s, "it would be reset after about a minute, and not {lasted}")
+    expect_whole_backlog(3_000)
+  })
+}
+
+fn expect_whole_backlog(count: Int) {
+  var worker = sign_in()
+  for number in 1..=count {
+    check(read_batch_or_ok(edit worker) == number, "no batch would be lost")
+  }
 }
 
 fn main() {
@@ -67,4 +85,5 @@ fn main() {
   a_lease_is_changed_in_time("cancel", "CANCEL lease", [])
   a_lease_is_changed_in_time("move", "MOVE lease {far}", ["PENDING lease {far}"])
   a_silent_client_is_cut_off()
+  a_client_that_only_sends_is_cut_off()
 }

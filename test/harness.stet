@@ -19,7 +19,13 @@ pub fn pause(time: Duration) { _ = tasks.sleep(time) }
 // ## The server
 // Its clients are ann, bob, and c0 to c39.
 
-pub data Setup { folder: Text, tick: Text, memory: Text? = none }
+pub data Setup {
+  folder: Text,
+  tick: Text,
+  memory: Text? = none,
+  needs_data: Bool = false,
+  port_offset: Int = 0,  // for a second server, which no client signs in to
+}
 
 pub type Server { process: exec.Child }
 
@@ -27,16 +33,19 @@ fn port() -> net.Port { settings.port("PORT") else panic("PORT isn't set") }
 
 fn token_of(name: Str) -> Text { "{name}-0123456789abcdef" }
 
-// Returns once the server is listening.
-pub fn start(setup: Setup) -> Server {
+fn launch(setup: Setup) -> exec.Child {
   names = ["ann", "bob"] + List.filled_by(40, i => "c{i}")
   var variables: List<exec.EnvVar> = [
     exec.any_env("TOKENS", names.map(name => "{name}:{token_of(name)}").join(",")),
   ]
   if setup.memory is some(limit) { variables.push(exec.any_env("STET_MEMORY", limit)) }
+  if setup.needs_data {
+    variables.push(exec.EnvVar { name: "DATA_THERE", value: "1" })
+  }
+
   command = exec.any_program(Env.get("PROGRAM") else panic("PROGRAM isn't set"), [
     "--listen",
-    "127.0.0.1:{port()}",
+    "127.0.0.1:{Int(port()) + setup.port_offset}",
     "--data",
     setup.folder,
     "--tick",
@@ -45,8 +54,20 @@ pub fn start(setup: Setup) -> Server {
 
   options = exec.Start { output: :pipe, error: :inherit, settings: variables }
   :started(process) = exec.start(command, options) else panic("the server didn't start")
+  process
+}
+
+// Returns once the server is listening.
+pub fn start(setup: Setup) -> Server {
+  process = launch(setup)
   check(Exec.stream(process, :output)?.next() is not none, "the server would start")
   Server { process }
+}
+
+pub fn expect_failed_start(setup: Setup, exit_code: Int) {
+  process = launch(setup)
+  ended = tasks.limit_waits(30s, () => Exec.wait(process))
+  check(ended is :exited(code) and code == exit_code, "the server would exit with {exit_code}")
 }
 
 pub fn Server.stop(self, signal: unix.SignalKind) {
