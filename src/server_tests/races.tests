@@ -8,35 +8,34 @@ import ./helpers/setup { far, hello }
 
 with scenarios
 
-// ## A request and a tick
-
-test "when a cancel races a tick, the timer is either cancelled or sent" {
+// Sets a timer that's already due with `setting`, and sends `request` around the time of the tick
+// that would fire it as batch 2. Passes `check` all that ann is then sent.
+fn race_a_tick(setting: Str, request: Str, check: fn(Text)) {
   delay = each(770ms, 785ms, 790ms, 810ms)  // The next tick is about 790 ms away.
   with_server(() => {
     sign_in("ann")
     _ = fire("ann", "first", 1)
-    expect send("ann", "SET tea 1\n") == "OK\n"
+    expect send("ann", "{setting}\n") == "OK\n"
     heard = simulate(only: [], () => {
       wait(delay)
-      send("ann", "CANCEL tea\n") + next_push("ann")
+      send("ann", "{request}\n") + next_push("ann")
     })
 
+    check(heard)
+  })
+}
+
+// ## A request and a tick
+
+test "when a cancel races a tick, the timer is either cancelled or sent" {
+  race_a_tick("SET tea 1", "CANCEL tea", heard => {
     batch = "BATCH 2 1\nFIRED tea 1\n"
     expect ["OK\n", "{batch}ERR fired\n", "ERR fired\n{batch}"].has(heard)
   })
 }
 
 test "when a cancel races a tick, a repeating timer goes into no batch after it" {
-  delay = each(770ms, 785ms, 790ms, 810ms)  // The next tick is about 790 ms away.
-  with_server(() => {
-    sign_in("ann")
-    _ = fire("ann", "first", 1)
-    expect send("ann", "REPEAT job 1 {far} 2\n") == "OK\n"
-    heard = simulate(only: [], () => {
-      wait(delay)
-      send("ann", "CANCEL job\n") + next_push("ann")
-    })
-
+  race_a_tick("REPEAT job 1 {far} 2", "CANCEL job", heard => {
     batch = "BATCH 2 1\nDUE job 1 1\n"
     expect ["OK\n", "{batch}OK\n", "OK\n{batch}"].has(heard)
     expect send("ann", "ACK 2\n") == if heard == "OK\n" { "ERR unknown\n" } else { "OK\n" }
@@ -46,16 +45,7 @@ test "when a cancel races a tick, a repeating timer goes into no batch after it"
 }
 
 test "when a MOVE races a tick, the timer is either moved or sent" {
-  delay = each(770ms, 785ms, 790ms, 810ms)  // The next tick is about 790 ms away.
-  with_server(() => {
-    sign_in("ann")
-    _ = fire("ann", "first", 1)
-    expect send("ann", "SET tea 1\n") == "OK\n"
-    heard = simulate(only: [], () => {
-      wait(delay)
-      send("ann", "MOVE tea {far}\n") + next_push("ann")
-    })
-
+  race_a_tick("SET tea 1", "MOVE tea {far}", heard => {
     batch = "BATCH 2 1\nFIRED tea 1\n"
     expect ["OK\n", "{batch}ERR fired\n", "ERR fired\n{batch}"].has(heard)
     move_clock(Duration.from_ms(far - now()))
@@ -64,16 +54,7 @@ test "when a MOVE races a tick, the timer is either moved or sent" {
 }
 
 test "when a MOVE races a tick, a repeating timer is moved, and no occurrence is lost or added" {
-  delay = each(770ms, 785ms, 790ms, 810ms)  // The next tick is about 790 ms away.
-  with_server(() => {
-    sign_in("ann")
-    _ = fire("ann", "first", 1)
-    expect send("ann", "REPEAT job 1 {far} 3\n") == "OK\n"
-    heard = simulate(only: [], () => {
-      wait(delay)
-      send("ann", "MOVE job {far}\n") + next_push("ann")
-    })
-
+  race_a_tick("REPEAT job 1 {far} 3", "MOVE job {far}", heard => {
     batch = "BATCH 2 1\nDUE job 1 1\n"
     expect ["OK\n", "{batch}OK\n", "OK\n{batch}"].has(heard)
     left = if heard == "OK\n" { 3 } else { 2 }
