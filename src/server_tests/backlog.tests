@@ -1,104 +1,14 @@
 // Workers that come back to many unacknowledged batches, against the real main on a simulated
 // network and disk. A socket there holds 64 KB in each direction.
 import fake_net
-import net
-import system { FakeDisk, FakeEnv }
-import tasks
+import system { FakeDisk }
 import server/fakes { FakeSignal }
-import ./main
-import ./output
-
-const far = 4_000_000_000_000
-
-fn environment() -> FakeEnv {
-  FakeEnv {
-    vars: Map.of_pairs([("TOKENS", "ann:ann-0123456789abcdef,bob:bob-0123456789abcdef")]),
-    arguments: ["--listen", "127.0.0.1:8090"],
-    trusts_arguments: true,
-  }
-}
+import ../output
+import ./helpers/setup { environment, far }
+import ./helpers/worker { Disconnected, Message, Worker, now, pause, sign_in, with_server }
 
 with Signal = FakeSignal { at_ms: 24h.ms() }  // By default, SIGTERM comes after 100 seconds.
 with fake_net, Env = environment(), Fs, Disk, FileInfo, FileControl = FakeDisk.new()
-
-fn with_server<E>(scenario: fn() fails E) {
-  tasks.cancel_when(
-    () => {
-      pause(500ms)
-      scenario()
-    },
-    () => expect main.main() == 0,
-  )
-}
-
-fn pause(time: Duration) { _ = tasks.sleep(time) }
-
-fn now() -> Int { Clock.now().ms() }
-
-// A client with one thread and a blocking socket, which it reads 64 KB at a time.
-type Worker { socket: net.Conn, input: List<u8> = [], position: Int = 0 }
-
-// A batch with all of its lines, or any other line.
-type Message = batch(number: Int, lines: List<Text>) | line(Text)
-
-type Disconnected {}
-
-fn sign_in(name: Str = "ann") -> Worker {
-  var worker = Worker { socket: net.connect("127.0.0.1", 8090) }
-  worker.send("HELLO {name}-0123456789abcdef\n")
-  expect worker.read_line() == "OK"
-  worker
-}
-
-fn Worker.send(self, text: Str) {
-  if Net.write(@socket, text) is not :sent { fail Disconnected {} }
-}
-
-fn Worker.read_line(edit self) -> Text {
-  loop {
-    if @input[@position..].find('\n') is some(size) {
-      line = @input[@position..][..size].utf8_lossy()
-      @position += size + 1
-      return line
-    }
-
-    outcome = tasks.limit_waits(30s, () => Net.read(@socket, edit @input, 65_536))
-    if outcome is not :ok(_) { fail Disconnected {} }
-  }
-}
-
-fn Worker.read_fired(edit self, count: Int) -> List<Text> {
-  lines = List.filled_by(count, _ => @read_line())
-  expect lines.all(line => line.starts_with("FIRED ") or line.starts_with("DUE "))
-  lines
-}
-
-fn Worker.read(edit self) -> Message {
-  line = @read_line()
-  ["BATCH", number, count] = line.words().list() else return :line(line)
-  :batch(number_in(number), @read_fired(number_in(count)))
-}
-
-fn number_in(word: Str) -> Int { word.to_int() else panic("{word} isn't a number") }
-
-// Returns the numbers of the batches that come before the next `count` other lines, and those
-// lines.
-fn Worker.read_replies(edit self, count: Int) -> (List<Int>, List<Text>) {
-  var numbers = List<Int>(), lines = List<Text>()
-  while lines.size < count {
-    match @read() {
-      :batch(number, _) => numbers.push(number)
-      :line(line) => lines.push(line)
-    }
-  }
-
-  (numbers, lines)
-}
-
-fn Worker.is_sent_no_more(edit self) -> Bool {
-  @position == @input.size
-    and tasks.limit_waits(2s, () => Net.read(@socket, edit @input, 1)) is :timed_out
-}
 
 // Sends the requests, and expects each to be accepted.
 fn run_all(requests: [Text]) {
@@ -116,6 +26,8 @@ fn make_backlog(count: Int, payload_size: Int, size: Int = 1) {
   run_all(List.filled_by(count * size, i => "SET j{i} {first + i / size * 150} {payload}"))
   pause(Duration.from_ms(first + count * 150 - now()))
 }
+
+// ## Working through a backlog
 
 test "a worker that acknowledges a batch a second stays connected, and every ACK counts" {
   with_server(() => {
@@ -204,11 +116,11 @@ table Backlog | count: Int | payload_size: Int | size: Int {
   few_huge    | 8          | 4_000             | 40
 }
 
-type Errand = acknowledge | cancel | move | set | repeat | refused | invalid
-type Errands = List<Errand> where it.size <= 8
+type Request = acknowledge | cancel | move | set | repeat | refused | invalid
+type Requests = List<Request> where it.size <= 8
 
 // The ACKs go from the last batch to the first, so most are of batches that haven't been read.
-fn Errand.request(self, index: Int, backlog: Backlog) -> Text {
+fn Request.text(self, index: Int, backlog: Backlog) -> Text {
   match self {
     :acknowledge => "ACK {backlog.count - index}"
     :cancel => "CANCEL t{index}"
@@ -220,14 +132,14 @@ fn Errand.request(self, index: Int, backlog: Backlog) -> Text {
   }
 }
 
-table reply_to(errand: Errand) -> Str {
+table reply_to(request: Request) -> Str {
   :refused => "ERR unknown"
   :invalid => "ERR invalid"
   else     => "OK"
 }
 
 // The line that it leaves in a LIST.
-fn Errand.listed(self, index: Int) -> Text? {
+fn Request.listed(self, index: Int) -> Text? {
   match self {
     :move | :set => "PENDING t{index} {far}"
     :repeat => "REPEATING t{index} {far} 1 1"
@@ -235,14 +147,9 @@ fn Errand.listed(self, index: Int) -> Text? {
   }
 }
 
-// Reads at most that many bytes from the socket, and keeps them for later.
-fn Worker.read_ahead(edit self, size: Int) {
-  _ = tasks.limit_waits(10ms, () => Net.read(@socket, edit @input, size))
-}
-
 test "each request takes effect at once, whatever is unread and however slowly it's read" (
   backlog: Backlog,
-  errands: Errands,
+  requests: Requests,
   is_leisurely: Bool,
   is_reading: Bool,
   reads_replies: Bool,
@@ -253,32 +160,32 @@ test "each request takes effect at once, whatever is unread and however slowly i
 
     // Each timer that's cancelled or moved would fire half a second after that request is sent.
     first = now() + 1_000
-    for i, errand in errands {
-      if errand is :cancel | :move { run_all(["SET t{i} {first + i * gap + 500}"]) }
+    for i, request in requests {
+      if request is :cancel | :move { run_all(["SET t{i} {first + i * gap + 500}"]) }
     }
 
     var worker = sign_in(), unacknowledged = List.filled_by(backlog.count, i => i + 1)
-    for i, errand in errands {
+    for i, request in requests {
       if is_reading { worker.read_ahead(5_000) }
       pause(Duration.from_ms(first + i * gap - now()))
-      worker.send("{errand.request(i, backlog)}\n")
+      worker.send("{request.text(i, backlog)}\n")
     }
 
     pause(500ms)
-    for i, errand in errands {
+    for i, request in requests {
       if reads_replies {
         // Batches come whole, and none comes after the OK for its ACK.
         (numbers, lines) = worker.read_replies(1)
-        expect lines == [reply_to(errand)] and numbers.all(number => unacknowledged.has(number))
+        expect lines == [reply_to(request)] and numbers.all(number => unacknowledged.has(number))
       }
 
-      if errand is :acknowledge { unacknowledged.retain(number => number != backlog.count - i) }
+      if request is :acknowledge { unacknowledged.retain(number => number != backlog.count - i) }
     }
 
     worker = sign_in()
     for number in unacknowledged { expect worker.read() is :batch(sent, _) and sent == number }
     worker.send("LIST\n")
-    pending = List.filled_by(errands.size, i => errands[i].listed(i)).filter_map(line => line)
+    pending = List.filled_by(requests.size, i => requests[i].listed(i)).filter_map(line => line)
     expect worker.read_replies(pending.size + 1) == ([], pending + ["OK"])
   })
 }
@@ -330,7 +237,7 @@ test "a client that ends its side or sends a bad line is still sent its batch an
     make_backlog(1, 4_000, size: 100)
     var worker = sign_in()
     worker.send("SET tea {far}\n{if is_bad { "SNOOZE\n" } else { "" }}")
-    Net.shutdown(worker.socket)
+    worker.end_output()
     pause(5s)
     expect worker.read_replies(1) == ([1], ["OK"])
     if is_bad { expect worker.read_line() == "BYE syntax" }
