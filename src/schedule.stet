@@ -50,46 +50,11 @@ pub type Schedule {
 
 pub fn Schedule.new() -> Schedule { Schedule {} }
 
-// Returns false if a pending timer already has that key.
-pub fn Schedule.add(
-  edit self,
-  key: Key,
-  deadline: Deadline,
-  payload: Str,
-  repeat: Repeat? = none,
-) -> Bool {
-  claim result == not (old @pending).has(key)
-  claim every other: Key {
-    if other != key or not result { @pending.get(other) == (old @pending).get(other) }
-  }
+// ## Keeping the books
 
-  claim if result {
-    @pending.get(key) is some(Pending { timer, is_waiting })
-      and timer.deadline == deadline
-      and timer.payload == payload
-      and timer.repeat?.value == repeat
-      and not is_waiting
-      // It goes after every timer that was set before it.
-      and every other: Key {
-        if (old @pending).get(other) is some(earlier) { earlier.timer.serial < timer.serial }
-      }
-  }
-
-  if @pending.has(key) { return false }
-  timer = Timer {
-    key,
-    deadline,
-    serial: @next_serial,
-    payload: Frozen.of(Text(payload)),
-    repeat: repeat.map(given => Frozen.of(given)),
-  }
-
-  @restore(Pending { timer })
-  true
-}
-
-// Adds a timer that already has its serial, as one from a snapshot does.
-pub fn Schedule.restore(edit self, take pending: Pending) {
+// Every timer comes in through here, whether it's new, changed or from a snapshot. It replaces any
+// other with its key.
+pub fn Schedule.store(edit self, take pending: Pending) {
   claim @pending.get((old pending).timer.key) == old pending
   claim every other: Key {
     other == (old pending).timer.key or @pending.get(other) == (old @pending).get(other)
@@ -105,58 +70,38 @@ pub fn Schedule.restore(edit self, take pending: Pending) {
   }
 }
 
-// Lets a waiting timer fire again. Returns false if no timer has that key.
-pub fn Schedule.resume(edit self, key: Key) -> Bool {
-  claim result == (old @pending).has(key)
-  claim @pending.get(key) == (old @pending).get(key)?.resumed()
-  claim every other: Key {
-    other == key or @pending.get(other) == (old @pending).get(other)
-  }
-
-  pending = @pending.get(key) else return false
-  @restore(pending.resumed())
-  true
-}
-
-// Returns the timer, unless none has that key.
-pub fn Schedule.remove(edit self, key: Key) -> Pending? {
-  claim result == (old @pending).get(key) and not @pending.has(key)
-  claim every other: Key {
-    other == key or @pending.get(other) == (old @pending).get(other)
-  }
-
-  removed = try @pending.remove(key)
-  @repeating_count -= repeating_in(removed.timer)
-  @shrink_heap()
+// Every timer leaves through here. Its entry stays in the heap. This takes a Schedule's fields,
+// since `pop` calls it partway through a change.
+fn take_out(
+  edit pending: SortedMap<Key, Pending>,
+  edit repeating_count: Int,
+  key: Key,
+) -> Pending? {
+  removed = try pending.remove(key)
+  repeating_count -= repeating_in(removed.timer)
   removed
 }
 
-// Gives a pending timer a new deadline.
-pub fn Schedule.move(edit self, key: Key, deadline: Deadline) {
-  proved require @pending.has(key)
-  claim @pending.get(key) == (old @pending).get(key)?.moved_to(deadline)
-  claim every other: Key {
-    other == key or @pending.get(other) == (old @pending).get(other)
-  }
+// What has left an old entry in the heap.
+type Change = removal | move
 
-  // **No growth.** However many moves there have been, the heap is at most an eighth too large.
-  claim 8 * @heap.size <= 9 * @pending.size
-
-  pending = @pending.get(key) else panic("only a pending timer is moved")
-  @restore(pending.moved_to(deadline))
-
-  // This leaves less to spare than `remove`, since a move frees nothing and memory may be short.
-  if @heap.size > @pending.size + @pending.size / 8 { @rebuild_heap() }
-}
-
-// Gives back the heap's old entries and spare room, once they're more than the timers need.
-fn Schedule.shrink_heap(edit self) {
+// Clears out the heap's old entries once there are too many.
+fn Schedule.tidy_heap(edit self, after: Change) {
   claim identical(@pending, old @pending)
+  claim if after is :move { 8 * @heap.size <= 9 * @pending.size }
 
-  if @heap_peak <= 2 * @pending.size { return }
-  @rebuild_heap()
-  @heap.shrink_to_fit()
-  @heap_peak = @heap.size
+  match after {
+    // A removal frees more than its entry takes, so this can wait until half of the timers have
+    // gone. The heap then gives back its room too.
+    :removal => if @heap_peak > 2 * @pending.size {
+      @rebuild_heap()
+      @heap.shrink_to_fit()
+      @heap_peak = @heap.size
+    }
+    // A move frees nothing and memory may be short, so this leaves less to spare. The heap keeps
+    // its room for the moves that follow.
+    :move => if @heap.size > @pending.size + @pending.size / 8 { @rebuild_heap() }
+  }
 }
 
 // Leaves one entry for each timer that may fire. Keeping the live ones wouldn't do, since a timer
@@ -177,6 +122,78 @@ fn Schedule.rebuild_heap(edit self) {
     if not entry.value.is_waiting { @heap.push(entry_of(entry.value.timer), is_sooner) }
   }
 }
+
+// ## Changing one timer
+
+pub fn Schedule.add(edit self, key: Key, deadline: Deadline, payload: Str, repeat: Repeat? = none) {
+  proved require not @pending.has(key)
+  claim every other: Key {
+    other == key or @pending.get(other) == (old @pending).get(other)
+  }
+
+  claim @pending.get(key) is some(Pending { timer, is_waiting })
+    and timer.deadline == deadline
+    and timer.payload == payload
+    and timer.repeat?.value == repeat
+    and not is_waiting
+    // It goes after every timer that was set before it.
+    and every other: Key {
+      if (old @pending).get(other) is some(earlier) { earlier.timer.serial < timer.serial }
+    }
+
+  timer = Timer {
+    key,
+    deadline,
+    serial: @next_serial,
+    payload: Frozen.of(Text(payload)),
+    repeat: repeat.map(given => Frozen.of(given)),
+  }
+
+  @store(Pending { timer })
+}
+
+// Lets a waiting timer fire again. Returns false if no timer has that key.
+pub fn Schedule.resume(edit self, key: Key) -> Bool {
+  claim result == (old @pending).has(key)
+  claim @pending.get(key) == (old @pending).get(key)?.resumed()
+  claim every other: Key {
+    other == key or @pending.get(other) == (old @pending).get(other)
+  }
+
+  pending = @pending.get(key) else return false
+  @store(pending.resumed())
+  true
+}
+
+// Returns the timer, unless none has that key.
+pub fn Schedule.remove(edit self, key: Key) -> Pending? {
+  claim result == (old @pending).get(key) and not @pending.has(key)
+  claim every other: Key {
+    other == key or @pending.get(other) == (old @pending).get(other)
+  }
+
+  removed = try take_out(edit @pending, edit @repeating_count, key)
+  @tidy_heap(after: :removal)
+  removed
+}
+
+// Gives a pending timer a new deadline.
+pub fn Schedule.move(edit self, key: Key, deadline: Deadline) {
+  proved require @pending.has(key)
+  claim @pending.get(key) == (old @pending).get(key)?.moved_to(deadline)
+  claim every other: Key {
+    other == key or @pending.get(other) == (old @pending).get(other)
+  }
+
+  // **No growth.** However many moves there have been, the heap is at most an eighth too large.
+  claim 8 * @heap.size <= 9 * @pending.size
+
+  pending = @pending.get(key) else panic("only a pending timer is moved")
+  @store(pending.moved_to(deadline))
+  @tidy_heap(after: :move)
+}
+
+// ## Firing
 
 // Returns the deadline of the heap's first entry, before which nothing is due.
 pub fn Schedule.first_deadline(self) -> Deadline? {
@@ -228,11 +245,11 @@ pub fn Schedule.take_due(edit self, now: Int) -> List<Line> {
     invariant every line in due { @is_first(line.timer) }
 
     line = (@pop() else continue).fired_at(now)
-    if line.rest() is some(rest) { @restore(rest) }
+    if line.rest() is some(rest) { @store(rest) }
     due.push(line)
   }
 
-  @shrink_heap()
+  @tidy_heap(after: :removal)
   due
 }
 
@@ -258,10 +275,11 @@ fn Schedule.pop(edit self) -> Timer? {
 
   entry = try @heap.pop(is_sooner)
   if not is_live(entry, @pending) { return none }
-  removed = try @pending.remove(entry.key)
-  @repeating_count -= repeating_in(removed.timer)
+  removed = try take_out(edit @pending, edit @repeating_count, entry.key)
   removed.timer
 }
+
+// ## Listing
 
 // These are an owner's pending timers whose ids come after `after`, in order of id. The only ones
 // left out are those that come after a full page.

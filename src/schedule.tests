@@ -2,7 +2,7 @@ fn key(id: Str) -> Key { Key { owner: "ann", id } }
 
 fn schedule_of(timers: [(Str, Deadline)]) -> Schedule {
   var schedule = Schedule()
-  for (id, deadline) in timers { expect schedule.add(key(id), deadline, "") }
+  for (id, deadline) in timers { schedule.add(key(id), deadline, "") }
   schedule
 }
 
@@ -21,8 +21,10 @@ test "timers come out by deadline, and then in the order in which they were set"
 
 test "a key that's removed and set again has only its new deadline and its new place" {
   var schedule = schedule_of([("a", 10), ("b", 20), ("c", 20), ("d", 20), ("e", 20)])
-  expect schedule.remove(key("a")) is not none and schedule.add(key("a"), 30, "")
-  expect schedule.remove(key("b")) is not none and schedule.add(key("b"), 20, "")
+  expect schedule.remove(key("a")) is not none
+  schedule.add(key("a"), 30, "")
+  expect schedule.remove(key("b")) is not none
+  schedule.add(key("b"), 20, "")
   expect schedule.remove(key("d")) is not none and schedule.remove(key("d")) is none
   expect schedule.due_ids(29) == "c e b"
   expect schedule.due_ids(30) == "a"
@@ -31,7 +33,8 @@ test "a key that's removed and set again has only its new deadline and its new p
 test "removed timers don't pile up in the heap" {
   var schedule = schedule_of([("kept", 10)])
   for _ in 0..100 {
-    expect schedule.add(key("retry"), 20, "") and schedule.remove(key("retry")) is not none
+    schedule.add(key("retry"), 20, "")
+    expect schedule.remove(key("retry")) is not none
     expect schedule.heap.size <= 2
   }
 
@@ -42,7 +45,7 @@ test "the heap keeps no entries or room for timers that have gone" {
   (removed, fired) = each((99, 0), (0, 99), (49, 50))
   var schedule = schedule_of([("kept", 30)])
   for i in 0..removed + fired {
-    expect schedule.add(key("{i}"), if i < removed { 20 } else { 10 }, "")
+    schedule.add(key("{i}"), if i < removed { 20 } else { 10 }, "")
   }
 
   for i in 0..removed { expect schedule.remove(key("{i}")) is not none }
@@ -53,8 +56,8 @@ test "the heap keeps no entries or room for timers that have gone" {
 
 test "a waiting timer is out of the heap, and comes back in the place where it was added" {
   var schedule = schedule_of([("a", 20)])
-  expect schedule.add(key("r"), 10, "", Repeat { interval: 10, times: :exactly(2) })
-  expect schedule.add(key("b"), 20, "")
+  schedule.add(key("r"), 10, "", Repeat { interval: 10, times: :exactly(2) })
+  schedule.add(key("b"), 20, "")
   expect schedule.due_ids(10) == "r"
   expect schedule.first_deadline() == 20 and schedule.pending.has(key("r"))
 
@@ -67,7 +70,7 @@ test "a moved timer comes out once, at its new deadline, in the place where it w
   var schedule = schedule_of([("a", 50), ("b", 20), ("c", 5), ("d", 20)])
 
   // With many others, the old entries are still in the heap.
-  for i in 0..each(0, 100) { expect schedule.add(key("{i}"), 99, "") }
+  for i in 0..each(0, 100) { schedule.add(key("{i}"), 99, "") }
   for (id, deadline) in [("c", 20), ("a", 20), ("d", 30), ("d", 20), ("d", 20)] {
     schedule.move(key(id), Deadline(deadline))
   }
@@ -79,7 +82,7 @@ test "a moved timer comes out once, at its new deadline, in the place where it w
 
 test "a timer that keeps being moved doesn't pile up in the heap, even if its deadlines recur" {
   var schedule = schedule_of([("dog", 10)])
-  for i in 1..80 { expect schedule.add(key("{i}"), 9_999, "") }
+  for i in 1..80 { schedule.add(key("{i}"), 9_999, "") }
   distinct = each(1, 2, 1_000)
   for i in 0..1_000 {
     schedule.move(key("dog"), 10 + i % distinct)
@@ -93,7 +96,7 @@ test "a timer that keeps being moved doesn't pile up in the heap, even if its de
 
 test "a waiting timer that's moved stays out of the heap until it's resumed" {
   var schedule = Schedule()
-  expect schedule.add(key("r"), 10, "", Repeat { interval: 10, times: :forever })
+  schedule.add(key("r"), 10, "", Repeat { interval: 10, times: :forever })
   expect schedule.due_ids(10) == "r"
   schedule.move(key("r"), 3)
   expect schedule.first_deadline() is none

@@ -131,7 +131,7 @@ pub fn State.set(
 
   if @ids_in_use.has(key) { fail Refusal.exists }
   if @ids_in_use.count(key.owner) >= max_timers { fail Refusal.quota }
-  if not @schedule.add(key, deadline, payload, repeat) { fail Refusal.exists }
+  @schedule.add(key, deadline, payload, repeat)
   _ = @ids_in_use.add(key)
 }
 
@@ -389,7 +389,7 @@ pub State is state_machine.InRows {
       :pending(saved) => {
         if saved.runs > 0 { panic("a waiting timer is saved with its batch") }
         if not @ids_in_use.add(saved.key) { panic("a snapshot has each timer once") }
-        @schedule.restore(Pending { timer: saved.timer() })
+        @schedule.store(Pending { timer: saved.timer() })
       }
       :fired(batch, saved) => {
         if not @ids_in_use.add(saved.key) { panic("a snapshot has each timer once") }
@@ -401,7 +401,7 @@ pub State is state_machine.InRows {
         rest = line.rest() else panic("a waiting timer has an occurrence left")
         if not @ids_in_use.add(saved.key) { panic("a snapshot has each timer once") }
         @outboxes.restore_line(batch, line)
-        @schedule.restore(if row is :moved(_, _, next) { rest.moved_to(next) } else { rest })
+        @schedule.store(if row is :moved(_, _, next) { rest.moved_to(next) } else { rest })
       }
       :last_batch(owner, number) => @outboxes.restore_last_number(owner, number)
     }
