@@ -44,7 +44,7 @@ fn remove_if_no_room(session: Session, edit commands: List<Command>) -> List<Int
   positions
 }
 
-fn reply_for(answer: engine.Reply) -> Reply {
+fn reply_for(answer: engine.CommandResult) -> Reply {
   // A client is told that a change was done, or that it wasn't, only when that's known.
   claim (result.line() == "OK\n") == (answer is :answered(_))
   claim if answer is :failed(failure) and failure.effect is :outcome_unknown {

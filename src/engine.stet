@@ -11,7 +11,7 @@ import server/state_machine
 import ./outbox { Batch }
 import ./state { Refusal, State }
 import ./timer {
-  Deadline, Key, Line, Pending, Repeat, Timer, has_key, has_no_repeats, is_in_firing_order,
+  Deadline, Key, Line, Pending, Repeat, Timer, has_key, has_distinct_keys, is_in_firing_order,
 }
 
 // A long answer is read a page at a time, so that it takes little memory and doesn't hold up
@@ -41,9 +41,9 @@ type Query =
   | batches(owner: Text, after_number: Int)
   | repeating_count
 
-type Page = pending(List<Timer>) | batches(List<Batch>) | repeating_count(Int)
+type QueryResult = pending(List<Timer>) | batches(List<Batch>) | repeating_count(Int)
 
-pub shared port Engine = state_machine.Machine<State, Command, Query, Outcome, Refusal, Page>
+pub shared port Engine = state_machine.Machine<State, Command, Query, Outcome, Refusal, QueryResult>
 
 // Loads the State from `folder`, and keeps the engine running until `serve` returns.
 pub fn run(folder: Path, serve: concurrent fn() fails error.Error) {
@@ -120,7 +120,7 @@ fn apply(edit state: State, command: Command) -> Outcome {
   Outcome {}
 }
 
-fn answer(state: State, query: Query) -> Page {
+fn answer(state: State, query: Query) -> QueryResult {
   claim match query {
     :pending(owner, after_id) =>
       result is :pending(timers) and state.schedule.is_page(timers, owner, after_id, page_size)
@@ -136,10 +136,10 @@ fn answer(state: State, query: Query) -> Page {
   }
 }
 
-pub type Reply = state_machine.Reply<Outcome, Refusal, Page>
+pub type CommandResult = state_machine.Reply<Outcome, Refusal, QueryResult>
 
-// Runs the commands in order, with no tick between them, and returns a reply for each.
-pub fn execute_all(commands: [Command]) -> List<Reply> {
+// Runs the commands in order, with no tick between them, and returns a result for each.
+pub fn execute_all(commands: [Command]) -> List<CommandResult> {
   claim before state_machine.call_all<State, Command, Query, Outcome>(_, calls) {
     calls.size == commands.size and every i in 0..calls.size { calls[i] == :execute(commands[i]) }
   }
@@ -166,7 +166,7 @@ pub fn pending_after(owner: Str, id: Str) -> List<Timer> {
   }
 
   :pending(timers) =
-    state_machine.look_up(Engine, :pending(owner, id)) else panic("the page is of another kind")
+    state_machine.look_up(Engine, :pending(owner, id)) else panic("the result is of another kind")
   timers
 }
 
@@ -176,8 +176,8 @@ pub fn batches_after(owner: Str, number: Int) -> List<Batch> {
     query == :batches(owner, number)
   }
 
-  :batches(batches) =
-    state_machine.look_up(Engine, :batches(owner, number)) else panic("the page is of another kind")
+  :batches(batches) = state_machine.look_up(Engine, :batches(owner, number))
+    else panic("the result is of another kind")
   batches
 }
 
@@ -189,7 +189,7 @@ pub fn has_room_for_timers() -> Bool {
   }
 
   :repeating_count(count) =
-    state_machine.look_up(Engine, :repeating_count) else panic("the page is of another kind")
+    state_machine.look_up(Engine, :repeating_count) else panic("the result is of another kind")
   count == 0 or config.has_memory_for_growth(count * room_to_repeat)
 }
 

@@ -1,12 +1,12 @@
 // The unacknowledged batches of all clients.
 import ./outbox { Batch, Outbox }
-import ./timer { Key, Line, has_key, has_no_repeats, is_in_firing_order }
+import ./timer { Key, Line, has_key, has_distinct_keys, is_in_firing_order }
 
 pub type Outboxes { pub readonly by_owner: Map<Text, Outbox> = Map() }
   // A batch holds only its owner's timers, each of them once.
   claim every owner: Text {
     every number: Int {
-      has_no_repeats(lines_in(@by_owner, owner, number))
+      has_distinct_keys(lines_in(@by_owner, owner, number))
         and every line in lines_in(@by_owner, owner, number) { line.timer.key.owner == owner }
     }
   }
@@ -61,7 +61,7 @@ pub fn Outboxes.new() -> Outboxes { Outboxes {} }
 pub fn Outboxes.last_number(self, owner: Str) -> Int { @by_owner.get(owner)?.last_number else 0 }
 
 fn Outboxes.add(edit self, owner: Str, take lines: List<Line>) {
-  proved require has_no_repeats(lines) and not lines.is_empty()
+  proved require has_distinct_keys(lines) and not lines.is_empty()
   proved require every line in lines {
     line.timer.key.owner == owner and not @has_fired(line.timer.key)
   }
@@ -78,7 +78,7 @@ fn Outboxes.add(edit self, owner: Str, take lines: List<Line>) {
 
 // Makes one batch for each owner of these lines, and returns those owners.
 pub fn Outboxes.add_batches(edit self, take due: List<Line>) -> List<Text> {
-  proved require is_in_firing_order(due) and has_no_repeats(due)
+  proved require is_in_firing_order(due) and has_distinct_keys(due)
   proved require every line in due { not @has_fired(line.timer.key) }
   claim every line in old due {
     result.has(line.timer.key.owner)
@@ -91,7 +91,7 @@ pub fn Outboxes.add_batches(edit self, take due: List<Line>) -> List<Text> {
       @has_one_more_batch(old self, owner)
         and @last_batch(owner) is some(batch)
         and is_in_firing_order(batch.lines.value)
-        and has_no_repeats(batch.lines.value)
+        and has_distinct_keys(batch.lines.value)
         and every line in batch.lines.value {
           line.timer.key.owner == owner and (old due).has(line)
         }
@@ -120,7 +120,7 @@ pub fn Outboxes.add_batches(edit self, take due: List<Line>) -> List<Text> {
 
 fn Outboxes.add_groups(edit self, take groups: Map<Text, List<Line>>) {
   proved require every owner, group in groups {
-    has_no_repeats(group) and not group.is_empty() and every line in group {
+    has_distinct_keys(group) and not group.is_empty() and every line in group {
       line.timer.key.owner == owner and not @has_fired(line.timer.key)
     }
   }
@@ -173,7 +173,7 @@ fn Outboxes.add_groups(edit self, take groups: Map<Text, List<Line>>) {
 // The lines are moved, where `group_by` would copy them. After an outage they may all be due at
 // once, and there may be no room for a copy.
 fn group_by_owner(take lines: List<Line>) -> Map<Text, List<Line>> {
-  proved require is_in_firing_order(lines) and has_no_repeats(lines)
+  proved require is_in_firing_order(lines) and has_distinct_keys(lines)
   claim every line in old lines {
     result.get(line.timer.key.owner) is some(group) and group.has(line)
   }
@@ -181,7 +181,7 @@ fn group_by_owner(take lines: List<Line>) -> Map<Text, List<Line>> {
   claim every owner, group in result {
     not group.is_empty()
       and is_in_firing_order(group)
-      and has_no_repeats(group)
+      and has_distinct_keys(group)
       and every line in group { line.timer.key.owner == owner and (old lines).has(line) }
   }
 
@@ -194,7 +194,7 @@ fn group_by_owner(take lines: List<Line>) -> Map<Text, List<Line>> {
     invariant every owner, group in groups {
       not group.is_empty()
         and is_in_firing_order(group)
-        and has_no_repeats(group)
+        and has_distinct_keys(group)
         and every done in group {
           done.timer.key.owner == owner and (old lines)[..at].has(done)
         }

@@ -110,7 +110,7 @@ spec fn are_batches_right(before: State, after: State, command: Command, owner: 
 // These are all of the owner's timers that the command fires and no others, once each and in order.
 spec fn is_batch_of(lines: [Line], command: Command, before: State, owner: Str) -> Bool {
   is_in_firing_order(lines)
-    and has_no_repeats(lines)
+    and has_distinct_keys(lines)
     and (every line in lines {
       line.timer.key.owner == owner and line_from(command, before, line.timer.key) == line
     })

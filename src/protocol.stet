@@ -19,11 +19,17 @@ pub type Request =
   | invalid  // It has a request's verb, but the rest is wrong.
 
 // A request's last line.
-pub type Reply = ok | refused(Refusal) | unavailable | uncertain
+pub type Reply =
+  | ok
+  | invalid  // An argument is wrong, so the request never got to the rules.
+  | refused(Refusal)
+  | unavailable
+  | uncertain
 
 pub fn Reply.line(self) -> Text {
   match self {
     :ok => "OK\n"
+    :invalid => "ERR invalid\n"
     :refused(reason) => "ERR {reason.name}\n"
     :unavailable => "ERR unavailable\n"
     :uncertain => "ERR uncertain\n"
@@ -95,14 +101,16 @@ fn parse_acknowledge(arguments: [u8]) -> Change? {
   :acknowledge(try Int.of(try arguments.parse_digits(10)))
 }
 
-pub fn batch_line(batch: Batch) -> Text { "BATCH {batch.number} {batch.lines.value.size}\n" }
+pub fn batch_heading(batch: Batch) -> Text { "BATCH {batch.number} {batch.lines.value.size}\n" }
 
-pub fn fired_line(line: Line) -> Text {
+// Returns a FIRED or a DUE line.
+pub fn line_in_batch(line: Line) -> Text {
   if not line.timer.repeats() { return line_for("FIRED", line.timer, "") }
   line_for("DUE", line.timer, " {line.runs}")
 }
 
-pub fn pending_line(timer: Timer) -> Text {
+// Returns a PENDING or a REPEATING line.
+pub fn line_in_list(timer: Timer) -> Text {
   repeat = timer.repeat else return line_for("PENDING", timer, "")
   left = if repeat.times is :exactly(count) { "{count}" } else { "forever" }
   line_for("REPEATING", timer, " {repeat.interval} {left}")

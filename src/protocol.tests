@@ -47,8 +47,8 @@ test "a timer is sent back just as it was set" (id: Id, deadline: Deadline, payl
     payload: Frozen.of(Text(payload)),
   }
 
-  expect fired_line(set.fired_at(deadline)) == "FIRED {fields}\n"
-    and pending_line(set) == "PENDING {fields}\n"
+  expect line_in_batch(set.fired_at(deadline)) == "FIRED {fields}\n"
+    and line_in_list(set) == "PENDING {fields}\n"
 }
 
 test "the largest REPEAT fits in a line" {
@@ -111,8 +111,8 @@ test "a repeating timer is sent back just as it was set" (
     repeat: Frozen.of(repeat),
   }
 
-  expect pending_line(set) == "REPEATING {fields}\n"
-  expect fired_line(set.fired_at(deadline)) == "DUE {id} {deadline} 1{ending}\n"
+  expect line_in_list(set) == "REPEATING {fields}\n"
+  expect line_in_batch(set.fired_at(deadline)) == "DUE {id} {deadline} 1{ending}\n"
 }
 
 test "a MOVE takes any id and deadline that a SET does" (id: Id, deadline: Deadline) {

@@ -2,7 +2,7 @@
 // stays here until a batch counts its last occurrence, but it's out of the heap while it's waiting.
 import sorted { SortedMap, is_ascending }
 import ./timer {
-  Deadline, Key, Line, Pending, Repeat, Timer, has_no_repeats, is_in_firing_order, may_precede,
+  Deadline, Key, Line, Pending, Repeat, Timer, has_distinct_keys, is_in_firing_order, may_precede,
 }
 
 // A timer's place in the heap.
@@ -225,7 +225,7 @@ pub fn Schedule.take_due(edit self, now: Int) -> List<Line> {
     }
   }
 
-  claim is_in_firing_order(result) and has_no_repeats(result)
+  claim is_in_firing_order(result) and has_distinct_keys(result)
 
   var due = List<Line>()
   while @first_deadline() is some(first) and first <= now {
@@ -241,7 +241,7 @@ pub fn Schedule.take_due(edit self, now: Int) -> List<Line> {
     }
 
     // What has been taken comes before all that remains, which is why `due` is in order.
-    invariant is_in_firing_order(due) and has_no_repeats(due)
+    invariant is_in_firing_order(due) and has_distinct_keys(due)
     invariant every line in due { @is_first(line.timer) }
 
     line = (@pop() else continue).fired_at(now)

@@ -38,10 +38,10 @@ fn send_all(socket: net.ConnId, session: Session) {
 fn write_item(socket: net.ConnId, session: Session, item: Item) {
   match item {
     :replies(replies) => write(socket, session, replies.map(reply => reply.line()).join(""))
-    :pending(timers) => write_timers(socket, session, timers, protocol.pending_line)
+    :pending(timers) => write_timers(socket, session, timers, protocol.line_in_list)
     :batches(batches) => for batch in batches {
-      write(socket, session, protocol.batch_line(batch))
-      write_timers(socket, session, batch.lines.value, protocol.fired_line)
+      write(socket, session, protocol.batch_heading(batch))
+      write_timers(socket, session, batch.lines.value, protocol.line_in_batch)
     }
   }
 }

@@ -8,7 +8,7 @@ import ./outbox { Batch, Outbox, ends_before, is_one_page }
 import ./outboxes { Outboxes }
 import ./schedule { Schedule }
 import ./timer {
-  Deadline, Key, Line, Pending, Repeat, Timer, has_key, has_no_repeats, is_in_firing_order,
+  Deadline, Key, Line, Pending, Repeat, Timer, has_key, has_distinct_keys, is_in_firing_order,
 }
 
 pub type Refusal =
@@ -203,7 +203,7 @@ pub fn State.tick(edit self, now: Int) -> List<Text> {
       @outboxes.has_one_more_batch(old @outboxes, owner)
         and @outboxes.last_batch(owner) is some(batch)
         and is_in_firing_order(batch.lines.value)
-        and has_no_repeats(batch.lines.value)
+        and has_distinct_keys(batch.lines.value)
         and every line in batch.lines.value {
           line.timer.key.owner == owner
             and line.timer.deadline <= now
@@ -259,7 +259,7 @@ pub fn State.acknowledge(edit self, owner: Str, number: Int) {
 
 // Lets the timers of an acknowledged batch go on to their next occurrences, or frees their ids.
 fn release(owner: Str, lines: [Line], edit schedule: Schedule, edit ids: Ids) {
-  proved require has_no_repeats(lines) and every line in lines {
+  proved require has_distinct_keys(lines) and every line in lines {
     line.timer.key.owner == owner
       and ids.has(line.timer.key)
       and if schedule.pending.has(line.timer.key) { line.timer.repeat is not none }

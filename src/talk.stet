@@ -130,7 +130,7 @@ fn respond(edit connection: listener.Connection, session: Session, line: [u8]) {
   match request {
     :change(change) => run_changes(edit connection, session, first: change)
     :list => queue_pending(edit connection, session)
-    :invalid => Output.add(:replies([:refused(:invalid)]))
+    :invalid => Output.add(:replies([:invalid]))
   }
 }
 

@@ -176,7 +176,7 @@ pub spec fn is_in_firing_order(lines: [Line]) -> Bool {
   }
 }
 
-pub spec fn has_no_repeats(lines: [Line]) -> Bool {
+pub spec fn has_distinct_keys(lines: [Line]) -> Bool {
   every i in 0..lines.size {
     every j in 0..i { lines[j].timer.key != lines[i].timer.key }
   }
