@@ -18,19 +18,15 @@
 
 ### Clients and their connections
 - Timers belong to the name in TOKENS, so a client keeps them when its token changes, or while it has none.
-- A client's newest connection replaces its others. Workers that run side by side each need a token.
 - A replaced connection gets no more of its batch, LIST or replies than the write that's under way. If it doesn't take that within a second, it's reset with no BYE.
 - Requests that arrived before a client disconnected are still run, unless they were waiting behind a LIST or too many unread replies.
 - A client that closes its side or sends a bad line is first sent the replies and the batches that were already on their way. So it is at a shutdown, if it reads them within about three seconds.
 - A long LIST isn't taken at one instant, so a timer that fires meanwhile may or may not be in it.
 
 ### Batches
-- Each client's batches are numbered from 1. An ACK covers just that batch, and later batches don't wait for it.
-- Timers fire whether or not their owner is connected, so a client that was away gets one batch for each tick in which it had any due.
 - A batch isn't sent twice on one connection, and an unacknowledged one is kept for ever.
 - A reply comes before any batch that its request led to, and batches keep coming while only part of a request has arrived.
 - A client may acknowledge a batch that it was never sent, and then loses it.
-- The server doesn't tell its clients when batch numbers have gone back, because its data was lost or restored from a backup.
 
 ### Time
 - `--tick` is the pause between one tick's end and the next, so a timer can be later than that by the time that ticks take to save. Until a tick fires it, a timer whose deadline has passed can still be moved or cancelled.
