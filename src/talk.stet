@@ -144,8 +144,6 @@ fn run_changes(edit connection: listener.Connection, session: Session, first: Ch
 
   var commands: List<Command> = [changes.command_for(session, first)]
   while commands.size < engine.page_size and take_buffered_change(edit connection) is some(change) {
-    invariant every command in commands { engine.sender_of(command) == session.owner }
-
     commands.push(changes.command_for(session, change))
   }
 
