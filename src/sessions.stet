@@ -26,8 +26,8 @@ pub fn Counts.is_replaced(self, session: Session) -> Bool {
 }
 
 // A session can only be replaced while its connection waits. So this has to come between any wait
-// and the next thing that's run or sent for the client. It waits for a request, for a write, for
-// its changes to be saved, and for a look-up.
+// and the next thing that's run or sent for the client. Those waits are for a request, for a write,
+// for changes to be saved, and for a look-up.
 pub fn check_not_replaced(session: Session) {
   if Sessions.is_replaced(session) { fail Goodbye.replaced }
 }
